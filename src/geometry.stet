@@ -1,0 +1,79 @@
+// Squares and rectangles on squared paper. x grows to the right and y grows downward.
+
+pub data Square { x: Int, y: Int }
+
+// The squares from `left` up to but not including `right`, and likewise from `top` to `bottom`.
+pub data Rect { left: Int, top: Int, right: Int, bottom: Int }
+
+pub fn Rect.new(left: Int, top: Int, width: Int, height: Int) -> Rect {
+  Rect { left, top, right: left + width, bottom: top + height }
+}
+
+pub fn Rect.width(self) -> Int { @right - @left }
+pub fn Rect.height(self) -> Int { @bottom - @top }
+pub fn Rect.area(self) -> Int { @width() * @height() }
+
+pub fn Rect.covers(self, square: Square) -> Bool {
+  @left <= square.x < @right and @top <= square.y < @bottom
+}
+
+pub fn Rect.contains(self, other: Rect) -> Bool {
+  @left <= other.left and other.right <= @right and @top <= other.top and other.bottom <= @bottom
+}
+
+pub fn Rect.overlaps(self, other: Rect) -> Bool {
+  max(@left, other.left) < min(@right, other.right)
+    and max(@top, other.top) < min(@bottom, other.bottom)
+}
+
+// The part that two overlapping rectangles share.
+pub fn Rect.intersection(self, other: Rect) -> Rect {
+  Rect {
+    left: max(@left, other.left),
+    top: max(@top, other.top),
+    right: min(@right, other.right),
+    bottom: min(@bottom, other.bottom),
+  }
+}
+
+// The smallest rectangle that contains both.
+pub fn Rect.hull(self, other: Rect) -> Rect {
+  Rect {
+    left: min(@left, other.left),
+    top: min(@top, other.top),
+    right: max(@right, other.right),
+    bottom: max(@bottom, other.bottom),
+  }
+}
+
+// In reading order.
+pub fn Rect.squares(self) -> List<Square> {
+  var squares = List<Square>()
+  for y in @top..@bottom {
+    for x in @left..@right { squares.push(Square { x, y }) }
+  }
+
+  squares
+}
+
+// A value for each square of a rectangle whose top left square is (0, 0).
+pub type Grid<T> { pub readonly bounds: Rect, values: List<T> }
+
+pub fn Grid.filled<T: Copy>(width: Int, height: Int, value: T) -> Grid<T> {
+  Grid { bounds: Rect(0, 0, width, height), values: List.filled(width * height, value) }
+}
+
+// Returns none outside the grid.
+pub fn Grid.get(self, x: Int, y: Int) -> read T? {
+  if not @bounds.covers(Square { x, y }) { return none }
+  @values[y * @bounds.right + x]
+}
+
+pub fn Grid.fill<T: Copy>(edit self, rect: Rect, value: T) {
+  from value
+  require @bounds.contains(rect)
+
+  for y in rect.top..rect.bottom {
+    for x in rect.left..rect.right { @values[y * @bounds.right + x] = value }
+  }
+}

@@ -1,0 +1,30 @@
+// The times tables that the teacher chose, and the shapes of table that they allow.
+import ./geometry { Rect }
+
+// A multiplication from a times table, such as 7 × 4 from the 7 times table.
+pub data Fact { times_table: Int, multiplier: Int }
+
+// Each of the `times_tables` runs from × 1 to × `up_to`.
+pub data Lesson { times_tables: List<Int>, up_to: Int }
+
+pub fn Lesson.teaches(self, fact: Fact) -> Bool {
+  @times_tables.has(fact.times_table) and 1 <= fact.multiplier <= @up_to
+}
+
+// Returns the multiplication that labels a table, or none if the lesson has no such fact.
+pub fn Lesson.fact_for(self, rect: Rect) -> Fact? {
+  claim if result is some(fact) {
+    @times_tables.has(fact.times_table)
+      and 1 <= fact.multiplier <= @up_to
+      and fact.times_table * fact.multiplier == rect.area()
+      and (fact.times_table == rect.width() or fact.times_table == rect.height())
+  }
+
+  rows_first = Fact { times_table: rect.height(), multiplier: rect.width() }
+  columns_first = Fact { times_table: rect.width(), multiplier: rect.height() }
+  if @teaches(rows_first) { return rows_first }
+  if @teaches(columns_first) { return columns_first }
+  none
+}
+
+pub fn Lesson.allows(self, rect: Rect) -> Bool { @fact_for(rect) is not none }
