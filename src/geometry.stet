@@ -46,6 +46,24 @@ pub fn Rect.hull(self, other: Rect) -> Rect {
   }
 }
 
+// The smallest rectangle that contains them all, or none if there aren't any.
+pub fn hull_of(rects: [Rect]) -> Rect? {
+  var hull = try rects.first()
+  for rect in rects { hull = hull.hull(rect) }
+  hull
+}
+
+pub fn Rect.grown(self, margin: Int) -> Rect {
+  Rect {
+    left: @left - margin,
+    top: @top - margin,
+    right: @right + margin,
+    bottom: @bottom + margin,
+  }
+}
+
+pub fn Square.rect(self) -> Rect { Rect(@x, @y, 1, 1) }
+
 // In reading order.
 pub fn Rect.squares(self) -> List<Square> {
   var squares = List<Square>()
@@ -76,4 +94,29 @@ pub fn Grid.fill<T: Copy>(edit self, rect: Rect, value: T) {
   for y in rect.top..rect.bottom {
     for x in rect.left..rect.right { @values[y * @bounds.right + x] = value }
   }
+}
+
+// Splits the squares of `bounds` that belong into groups that are joined edge to edge. The groups
+// are in the reading order of their first squares.
+pub fn regions(bounds: Rect, belongs: fn(Square) -> Bool) -> List<List<Square>> {
+  var found = List<List<Square>>(), seen = Set<Square>()
+  for start in bounds.squares() {
+    if seen.has(start) or not belongs(start) { continue }
+    seen.add(start)
+    var region: List<Square> = [start], done = 0
+    while done < region.size {
+      Square { x, y } = region[done]
+      done += 1
+      for (dx, dy) in [(1, 0), (0, 1), (-1, 0), (0, -1)] {
+        next = Square { x: x + dx, y: y + dy }
+        if seen.has(next) or not bounds.covers(next) or not belongs(next) { continue }
+        seen.add(next)
+        region.push(next)
+      }
+    }
+
+    found.push(region)
+  }
+
+  found
 }

@@ -1,0 +1,38 @@
+import ./pictures { room_of }
+
+test "finds the pillars and alcoves of a hall" {
+  hall = room_of([
+    "###..####",
+    "#.......#",
+    "#.#..##..",
+    "#....##..",
+    "........#",
+    "#.......#",
+    "####...##",
+    "####...##",
+  ])
+
+  expect hall.pillars() == [Rect(2, 2, 1, 1), Rect(5, 2, 2, 2)]
+  expect hall.alcove_count() == 4
+  expect hall.is_hall()
+  expect not hall.is_floor(Square { x: 2, y: 2 }) and not hall.is_floor(Square { x: -1, y: 4 })
+}
+
+test "a cut corner or a wide bay isn't an alcove" {
+  expect room_of(["..####", "......", "......", "......", "......"]).alcove_count() == 0
+  expect room_of(["#....#", "......", "......", "......", "......"]).alcove_count() == 0
+}
+
+test "a hall needs a pillar and an alcove" {
+  expect room_of(["##..##", "......", "..#...", "......"]).is_hall()
+  expect not room_of(["##..##", "......", "......", "......"]).is_hall()
+  expect not room_of(["......", "......", "..#...", "......"]).is_hall()
+}
+
+test "a hall has no odd holes, slits, touching corners or second rooms" {
+  expect not room_of(["##..###", ".......", ".#.###.", ".......", "......."]).is_hall()
+  expect not room_of(["##..###", ".......", ".#.##..", "...#...", "......."]).is_hall()
+  expect not room_of(["##..###", ".......", ".#.#...", "....#..", "......."]).is_hall()
+  expect not room_of(["##..###", ".......", ".#.....", ".......", "...#..."]).is_hall()
+  expect not room_of(["##..#####", "......##.", "..#...##.", "......##."]).is_hall()
+}
