@@ -66,9 +66,25 @@ pub fn Square.rect(self) -> Rect { Rect(@x, @y, 1, 1) }
 
 // In reading order.
 pub fn Rect.squares(self) -> List<Square> {
+  claim every square: Square {
+    if @covers(square) { result.has(square) }
+  }
+
   var squares = List<Square>()
   for y in @top..@bottom {
-    for x in @left..@right { squares.push(Square { x, y }) }
+    invariant every square: Square {
+      if @covers(square) and square.y < y { squares.has(square) }
+    }
+
+    for x in @left..@right {
+      invariant every square: Square {
+        if @covers(square) and (square.y < y or (square.y == y and square.x < x)) {
+          squares.has(square)
+        }
+      }
+
+      squares.push(Square { x, y })
+    }
   }
 
   squares
@@ -76,6 +92,8 @@ pub fn Rect.squares(self) -> List<Square> {
 
 // A value for each square of a rectangle whose top left square is (0, 0).
 pub type Grid<T> { pub readonly bounds: Rect, values: List<T> }
+  claim @bounds.left == 0 and @bounds.top == 0
+  claim @values.size == @bounds.right * @bounds.bottom
 
 pub fn Grid.filled<T: Copy>(width: Int, height: Int, value: T) -> Grid<T> {
   Grid { bounds: Rect(0, 0, width, height), values: List.filled(width * height, value) }

@@ -1,5 +1,6 @@
 // Lets tests draw their rooms and tables as rows of text.
 import ./geometry { Rect, Square, hull_of }
+import ./plan { Clue, Plan }
 import ./room { Room }
 
 // The squares that hold a character that's wanted, in reading order.
@@ -17,4 +18,13 @@ pub fn tables_of(rows: [Str]) -> List<Rect> {
   "abcdefghijklmnopqrstuvwxyz".bytes.filter_map(letter => {
     hull_of(squares_of(rows, c => c == letter).map(square => square.rect()))
   })
+}
+
+// Each digit is a number on the floor.
+pub fn plan_of(rows: [Str]) -> Plan {
+  clues = squares_of(rows, c => c.is_digit()).map(square => {
+    Clue { square, area: Int(rows[square.y].bytes[square.x] - '0') }
+  })
+
+  Plan { room: room_of(rows), clues }
 }

@@ -32,6 +32,8 @@ pub fn Room.is_all_floor(self, rect: Rect) -> Bool {
 }
 
 pub fn Room.floor_squares(self) -> List<Square> {
+  claim every square: Square { result.has(square) == @is_floor(square) }
+
   @bounds().squares().filter(square => @is_floor(square))
 }
 
