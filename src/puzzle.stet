@@ -1,0 +1,71 @@
+// A plan with its key. A Puzzle can only be made here, so whatever is printed keeps these rules.
+import ./geometry { Rect, Square }
+import ./lesson { Lesson }
+import ./plan { Plan, is_division, is_table, is_under }
+import ./solver
+
+pub type Puzzle {
+  pub readonly plan: Plan,
+  pub readonly key: List<Rect>,
+  pub readonly lesson: Lesson,
+}
+  // The key covers each floor square once, with tables that each hold their own area.
+  claim is_division(@plan, @key)
+  // No table is on a pillar or in a wall.
+  claim every rect in @key {
+    every square: Square {
+      if is_under(square, rect) { @plan.room.is_floor(square) }
+    }
+  }
+  // A pupil who follows the rules has drawn just the tables in the key.
+  claim every answer: List<Rect> {
+    if is_division(@plan, answer) {
+      every rect: Rect { answer.has(rect) == @key.has(rect) }
+    }
+  }
+  // Every table is a fact from a chosen times table.
+  claim every rect in @key {
+    is_in_lesson(@lesson, rect.right - rect.left, rect.bottom - rect.top)
+  }
+
+spec fn is_in_lesson(lesson: Lesson, width: Int, height: Int) -> Bool {
+  any times_table in lesson.times_tables {
+    (width == times_table and 1 <= height <= lesson.up_to)
+      or (height == times_table and 1 <= width <= lesson.up_to)
+  }
+}
+
+// Returns none unless the key is an answer, suits the lesson and can be reached without guessing.
+pub fn Puzzle.checked(plan: Plan, key: List<Rect>, lesson: Lesson) -> Puzzle? {
+  claim if result is some(puzzle) {
+    identical(puzzle.plan, plan) and puzzle.key == key and puzzle.lesson == lesson
+  }
+
+  if not plan.is_divided_by(key) or not key.all(rect => lesson.allows(rect)) { return none }
+  if not solver.surviving_positions(plan).all(position => key.has(position)) { return none }
+
+  prove every answer: List<Rect> {
+    if is_division(plan, answer) {
+      every rect in key { answer.has(rect) }
+    }
+  } by {
+    no_table_is_spare(plan, answer, key)
+  }
+
+  Puzzle { plan, key, lesson }
+}
+
+// An answer that only uses tables from the key has to use them all.
+proof fn no_table_is_spare(plan: Plan, answer: [Rect], key: [Rect]) {
+  require is_division(plan, answer), is_division(plan, key), every rect in answer { key.has(rect) }
+  claim every rect in key { answer.has(rect) }
+
+  prove every rect in key { answer.has(rect) } by {
+    corner = Square { x: rect.left, y: rect.top }
+    prove is_table(plan, rect) and is_under(corner, rect)
+    prove answer.count(other => is_under(corner, other)) == 1
+    if answer.first_where(other => is_under(corner, other)) is some(other) {
+      solver.tables_are_apart(plan, key, rect, other, corner)
+    }
+  }
+}

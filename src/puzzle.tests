@@ -1,0 +1,31 @@
+import ./pictures { plan_of, tables_of }
+
+fn lesson_of(times_tables: List<Int>) -> Lesson { Lesson { times_tables, up_to: 12 } }
+
+fn pinwheel_key() -> List<Rect> { tables_of(["aaab", "ceeb", "ceeb", "cddd"]) }
+fn pinwheel_plan() -> Plan { plan_of([".3..", "..4.", "...3", "3.3."]) }
+
+test "accepts a plan whose only answer is the key" {
+  expect Puzzle.checked(pinwheel_plan(), pinwheel_key(), lesson_of([2, 3])) is not none
+}
+
+test "refuses a plan with a second answer" {
+  plan = plan_of([".3..", "..4.", "3..3", "..3."])
+  expect plan.is_divided_by(pinwheel_key())
+  expect Puzzle.checked(plan, pinwheel_key(), lesson_of([2, 3])) is none
+}
+
+test "refuses a second answer that uses shapes from outside the lesson" {
+  plan = plan_of(["4...", "...4"])
+  expect plan.is_divided_by(tables_of(["aabb", "aabb"]))
+  expect Puzzle.checked(plan, tables_of(["aabb", "aabb"]), lesson_of([2])) is none
+}
+
+test "refuses a key that isn't the answer" {
+  key = tables_of(["abbb", "aeec", "aeec", "dddc"])
+  expect Puzzle.checked(pinwheel_plan(), key, lesson_of([2, 3])) is none
+}
+
+test "refuses a table from another times table" {
+  expect Puzzle.checked(pinwheel_plan(), pinwheel_key(), lesson_of([3])) is none
+}
