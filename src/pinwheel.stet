@@ -1,0 +1,72 @@
+// Four tables that chase each other around a hub, so that no straight cut separates them.
+import ./geometry { Rect, Square }
+import ./room { Room }
+
+pub type Turn = clockwise | counterclockwise
+pub type Side = north | east | south | west
+
+// The hub is a pillar or a fifth table. There's a blade on each of its sides.
+pub data Pinwheel { hub: Rect, turn: Turn, blades: [Rect; 4] }
+
+// Where a blade of this size lies: against one side of the hub, and starting level with a corner.
+pub fn blade_at(hub: Rect, turn: Turn, side: Side, width: Int, height: Int) -> Rect {
+  is_clockwise = turn == :clockwise
+  (left, top) = match side {
+    :north => (if is_clockwise { hub.left } else { hub.right - width }, hub.top - height)
+    :east => (hub.right, if is_clockwise { hub.top } else { hub.bottom - height })
+    :south => (if is_clockwise { hub.right - width } else { hub.left }, hub.bottom)
+    :west => (hub.left - width, if is_clockwise { hub.bottom - height } else { hub.top })
+  }
+
+  Rect(left, top, width, height)
+}
+
+// A blade has to run past the far corner, where it blocks the next one.
+pub fn runs_past(blade: Rect, hub: Rect, side: Side) -> Bool {
+  match side {
+    :north | :south => blade.width() > hub.width()
+    :east | :west => blade.height() > hub.height()
+  }
+}
+
+pub fn around(hub: Rect, turn: Turn, table_at: fn(Square) -> Rect?) -> Pinwheel? {
+  var blades = [hub; 4]
+  for side in Side.all {
+    touching = blade_at(hub, turn, side, 1, 1)
+    blade = try table_at(Square { x: touching.left, y: touching.top })
+    is_level = blade == blade_at(hub, turn, side, blade.width(), blade.height())
+    if not is_level or not runs_past(blade, hub, side) { return none }
+    blades[Int(side)] = blade
+  }
+
+  Pinwheel { hub, turn, blades }
+}
+
+// How many squares it would take to make the whole pinwheel a rectangle.
+pub fn Pinwheel.raggedness(self) -> Int {
+  outline = @blades[0].hull(@blades[1]).hull(@blades[2]).hull(@blades[3])
+  outline.area() - @hub.area() - @blades.sum(blade => blade.area())
+}
+
+// The pinwheels in a tiled room, neatest first. One that shares a table with a neater one is left
+// out, so that each can be shown clearly.
+pub fn find_all(room: Room, tables: [Rect]) -> List<Pinwheel> {
+  var found = List<Pinwheel>()
+  for hub in room.pillars() + tables {
+    for turn in Turn.all {
+      pinwheel =
+        around(hub, turn, square => tables.first_where(rect => rect.covers(square))) else continue
+      found.push(pinwheel)
+    }
+  }
+
+  var apart = List<Pinwheel>(), used = Set<Rect>()
+  for pinwheel in found.sorted_by(each => each.raggedness()) {
+    if used.has(pinwheel.hub) or pinwheel.blades.any(blade => used.has(blade)) { continue }
+    used.add(pinwheel.hub)
+    used.extend(pinwheel.blades)
+    apart.push(pinwheel)
+  }
+
+  apart
+}
