@@ -42,6 +42,15 @@ pub fn Layout.table_at(self, square: Square) -> Rect? {
   if @spots.get(square.x, square.y) is some(:covered(rect)) { rect } else { none }
 }
 
+// Whether this table is still standing. It's always true of a pillar.
+pub fn Layout.is_standing(self, piece: Rect) -> Bool {
+  match @spots.get(piece.left, piece.top) {
+    some(:solid) => true
+    some(:covered(rect)) => rect == piece
+    some(:gap) | none => false
+  }
+}
+
 // In the reading order of their top left squares.
 pub fn Layout.tables(self) -> List<Rect> {
   @bounds().squares().filter_map(square => {
