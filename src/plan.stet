@@ -35,9 +35,9 @@ pub spec fn is_division(plan: Plan, tables: [Rect]) -> Bool {
 pub fn Plan.fits(self, rect: Rect) -> Bool {
   claim result == is_table(self, rect)
 
-  @room.is_all_floor(rect)
+  @clues.all(clue => not rect.covers(clue.square) or clue.area == rect.area())
+    and @room.is_all_floor(rect)
     and @clues.count(clue => rect.covers(clue.square)) == 1
-    and @clues.all(clue => not rect.covers(clue.square) or clue.area == rect.area())
 }
 
 pub fn Plan.is_divided_by(self, tables: [Rect]) -> Bool {
