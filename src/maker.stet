@@ -1,0 +1,58 @@
+// Makes a puzzle to order: draws a hall, tiles it and numbers it, until everything holds.
+import random
+import ./grade { Level }
+import ./lesson { Lesson }
+import ./numbering
+import ./pinwheel
+import ./puzzle { Puzzle }
+import ./room { Room }
+import ./sketch
+import ./tiler
+
+// A smaller room has no space for a pinwheel and an alcove, and a larger one can't be read on a
+// sheet.
+pub const min_side = 6
+pub const max_side = 40
+
+const max_sketches = 300
+const max_numberings = 25
+
+pub type Side = Int where min_side <= it <= max_side
+
+// The room, with its alcoves, fits within `width` by `height` squares.
+pub data Order { lesson: Lesson, width: Side, height: Side, level: Level, seed: Int }
+
+pub type GaveUp = cannot_tile | cannot_reach_level
+
+// A size that leaves space for a pinwheel of the smallest times table, and for the largest one.
+pub fn usual_side(lesson: Lesson) -> Side {
+  largest = lesson.times_tables.max() else panic("a lesson has a times table")
+  max(2 * smallest_times_table(lesson) + 6, largest + 3).clamp(12, max_side)
+}
+
+fn smallest_times_table(lesson: Lesson) -> Int {
+  lesson.times_tables.min() else panic("a lesson has a times table")
+}
+
+pub fn make(order: Order) -> Puzzle {
+  claim if succeeds { result.lesson == order.lesson }
+
+  var rng = random.new(order.seed), numberings = 0
+  for failures in 0..max_sketches {
+    // A coarser sketch has fewer pillars, and is likelier to be filled.
+    grain = smallest_times_table(order.lesson) + rng.between(0, min(failures / 3, max_side / 3))
+    drawn = sketch.draw(order.width, order.height, grain, edit rng)
+    tables = tiler.tile(drawn, order.lesson, edit rng) else continue
+    room = Room(order.width, order.height, tables)
+    if not room.is_hall() or pinwheel.find_all(room, tables).is_empty() { continue }
+
+    if numbering.number(room, tables, order.level, edit rng) is some(plan) {
+      return Puzzle.checked(plan, tables, order.lesson) else panic("a numbered plan has one answer")
+    }
+
+    numberings += 1
+    if numberings == max_numberings { break }
+  }
+
+  fail if numberings == 0 { GaveUp.cannot_tile } else { GaveUp.cannot_reach_level }
+}

@@ -1,0 +1,68 @@
+import ./brute_force
+import ./geometry { Rect }
+
+fn usual_order(times_tables: List<Int>, level: Level, seed: Int) -> Order {
+  lesson = Lesson { times_tables, up_to: 12 }
+  Order { lesson, width: usual_side(lesson), height: usual_side(lesson), level, seed }
+}
+
+fn expect_every_rule(order: Order, made: Puzzle) {
+  expect brute_force.answers(made.plan).map(answer => Set.of(answer)) == [Set.of(made.key)]
+  for clue in made.plan.clues {
+    expect order.lesson.times_tables.any(
+      each => clue.area % each == 0 and clue.area / each <= order.lesson.up_to
+    )
+  }
+
+  expect made.plan.room.bounds() == Rect(0, 0, order.width, order.height)
+  expect made.plan.room.pillars().size > 0 and made.plan.room.alcove_count() > 0
+  expect pinwheel.find_all(made.plan.room, made.key).size > 0
+  expect grade.of(made.plan).level() == order.level
+}
+
+test "puzzles for mixed times tables keep every rule" {
+  set_time_limit(120s)
+  lessons: List<List<Int>> = [[2, 3, 4, 5], [2, 5, 10], [3, 4, 8], [6, 7, 8, 9]]
+  order = usual_order(lessons[each(0..4)], each(Level.all), each(1..3))
+  expect_every_rule(order, make(order))
+}
+
+test "puzzles for one times table keep every rule" {
+  set_time_limit(120s)
+  order = usual_order([each(1, 2, 3, 4, 7)], each(Level.all), 1)
+  expect_every_rule(order, make(order))
+}
+
+test "small and narrow rooms keep every rule" {
+  (width, height) = each((6, 6), (6, 14), (15, 6), (7, 8))
+  order = Order {
+    lesson: Lesson { times_tables: [2, 3], up_to: 5 },
+    width,
+    height,
+    level: :easy,
+    seed: each(-1, 0, 9),
+  }
+
+  expect_every_rule(order, make(order))
+}
+
+test "a seed repeats its puzzle, and another seed doesn't" {
+  first = make(usual_order([2, 3], :medium, 5))
+  expect make(usual_order([2, 3], :medium, 5)).plan.clues == first.plan.clues
+  expect make(usual_order([2, 3], :medium, 6)).plan.clues != first.plan.clues
+}
+
+test "says whether it was the room or the level that couldn't be had" {
+  set_time_limit(120s)
+  cramped = Order { ..usual_order([12], :easy, 1), width: 10, height: 10 }
+  expect make(cramped) fails :cannot_tile
+
+  dominoes = Lesson { times_tables: [2], up_to: 1 }
+  expect make(Order {
+    lesson: dominoes,
+    width: 6,
+    height: 6,
+    level: :hard,
+    seed: 1,
+  }) fails :cannot_reach_level
+}
