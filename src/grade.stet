@@ -41,3 +41,8 @@ pub fn Grade.level(self) -> Level {
   Level.all.last_where(level => @effort() >= level.least_effort)
     else panic("effort is never negative")
 }
+
+pub fn Grade.describe(self) -> Text {
+  pairs = @factor_pairs.with_noun("factor pair", "factor pairs")
+  "{@level().name}, with {pairs} and {@positions.with_noun("position", "positions")} to eliminate"
+}
