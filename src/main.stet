@@ -7,6 +7,7 @@ import ./maker { GaveUp, Order }
 import ./options { Options }
 import ./pinwheel
 import ./puzzle { Puzzle }
+import ./worksheet
 
 const random_seeds = 1_000_000  // short enough to copy from a printed sheet
 
@@ -31,6 +32,17 @@ fn advice(order: Order, reason: GaveUp) -> Text {
   }
 }
 
+fn save_sheets(folder: Path, order: Order, made: Puzzle) {
+  io.make_folders(folder)
+  save_sheet(folder, "hall-{order.seed}-worksheet.svg", worksheet.draw(order, made.plan))
+}
+
+fn save_sheet(folder: Path, name: Str, svg: Str) {
+  path: Path = "{folder}/{name}"
+  io.save(path, svg)
+  Console.print("Saved {name}")
+}
+
 fn main() -> u8 {
   chosen = cli.read<Options>("banquet") catch e { return cli.report(e) }
   order = chosen.order(chosen.seed else Random.below(random_seeds))
@@ -39,5 +51,7 @@ fn main() -> u8 {
   }
 
   Console.print(summary(order, made))
+  folder: Path = if chosen.out is some(named) { named.path() } else { "." }
+  save_sheets(folder, order, made) catch e { return io.report(3, "banquet: {e}") }
   0
 }

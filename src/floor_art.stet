@@ -1,0 +1,69 @@
+// Draws a room and its numbers in SVG, where each square is `unit` long.
+import markup
+import ./geometry { Rect, Square, hull_of }
+import ./plan { Clue }
+import ./room { Room }
+
+pub const unit = 100
+pub const ink = "#2b2633"
+
+// In squares.
+pub fn extent(room: Room) -> Rect {
+  hull_of(room.floor_squares().map(square => square.rect())) else panic("a room has a floor")
+}
+
+// The walls, the pillars and the squared floor.
+pub fn floor(room: Room) -> Html {
+  var squares = ""
+  for square in room.floor_squares() {
+    squares.add("M{square.x * unit} {square.y * unit}h{unit}v{unit}h-{unit}z")
+  }
+
+  // The floor is drawn over the inner half of the wall's stroke, so that no square is narrowed.
+  """
+    <path d="{outer_wall(room)}" fill="none" stroke="{ink}" stroke-width="36" stroke-linecap="square"/>
+    <path class="floor" d="{squares}" fill="#fff" stroke="#b3aebb" stroke-width="2.5"/>
+    {room.pillars().map(block => pillar(block))}
+    """
+}
+
+fn outer_wall(room: Room) -> Text {
+  pillars = room.pillars()
+  var path = ""
+  for square in room.floor_squares() {
+    for (dx, dy) in [(0, -1), (0, 1), (-1, 0), (1, 0)] {
+      beyond = Square { x: square.x + dx, y: square.y + dy }
+      if room.is_floor(beyond) or pillars.any(block => block.covers(beyond)) { continue }
+      direction = if dx == 0 { "h" } else { "v" }
+      path.add(
+        "M{max(square.x, beyond.x) * unit} {max(square.y, beyond.y) * unit}{direction}{unit}"
+      )
+    }
+  }
+
+  path
+}
+
+// A round column on a square base.
+pub fn pillar(block: Rect) -> Html {
+  (x, y) = center(block)
+  radius = min(block.width(), block.height()) * unit * 32 / 100
+  """
+    <rect class="pillar" x="{block.left * unit}" y="{block.top * unit}" width="{block.width() * unit}" height="{block.height() * unit}" fill="{ink}"/>
+    <circle cx="{x}" cy="{y}" r="{radius}" fill="#77707f" stroke="#d9d5df" stroke-width="5"/>
+
+    """
+}
+
+pub fn number(clue: Clue) -> Html {
+  (x, y) = center(clue.square.rect())
+  size = if clue.area < 100 { 56 } else { 44 }
+  """
+    <text class="number" x="{x}" y="{y + size * 36 / 100}" font-size="{size}" font-weight="bold" text-anchor="middle">{clue.area}</text>
+
+    """
+}
+
+pub fn center(rect: Rect) -> (Int, Int) {
+  ((rect.left + rect.right) * unit / 2, (rect.top + rect.bottom) * unit / 2)
+}

@@ -1,0 +1,97 @@
+// The A4 page that the worksheet and the key share. Its unit is a tenth of a millimeter.
+import markup
+import ./floor_art { ink, unit }
+import ./geometry { Rect }
+import ./grade { Level }
+import ./maker { Order }
+
+const plan_box = Rect { left: 150, top: 880, right: 1950, bottom: 2720 }
+const widest_square = 170
+const accent = "#a8323e"
+
+// `panel` goes between the heading and the plan, in page units. `drawing` is in floor units, and
+// `extent` is the squares that it covers.
+pub fn compose(order: Order, kind: Str, panel: Html, drawing: Html, extent: Rect) -> Text {
+  side = square_side(extent)
+  left = (plan_box.left + plan_box.right - side * (extent.left + extent.right)) / 2
+  top = (plan_box.top + plan_box.bottom - side * (extent.top + extent.bottom)) / 2
+  scale = (F64(side) / F64(unit)).to_fixed(2)
+  svg: Html = """
+    <svg xmlns="http://www.w3.org/2000/svg" width="210mm" height="297mm" viewBox="0 0 2100 2970" font-family="Helvetica, Arial, 'Liberation Sans', sans-serif" fill="{ink}">
+    <title>Divide the Banquet Hall: {kind} for hall {order.seed}</title>
+    <rect width="2100" height="2970" fill="#fff"/>
+    {bunting()}
+    <text x="1050" y="315" font-family="Georgia, 'Liberation Serif', serif" font-size="104" font-weight="bold" text-anchor="middle">Divide the Banquet Hall</text>
+    <text x="1050" y="390" font-size="42" fill="{accent}" text-anchor="middle">{name_times_tables(order.lesson.times_tables)} · {stars(order.level)} {order.level.name}</text>
+    {panel}
+    <g transform="translate({left} {top}) scale({scale})">
+    {drawing}
+    </g>
+    <text x="1050" y="2850" font-size="26" fill="#77707f" text-anchor="middle">Hall {order.seed} · {kind}</text>
+    </svg>
+
+    """
+
+  svg.xml()
+}
+
+// How long a square is on the page.
+pub fn square_side(extent: Rect) -> Int {
+  min(widest_square, min(plan_box.width() / extent.width(), plan_box.height() / extent.height()))
+}
+
+fn name_times_tables(numbers: [Int]) -> Text {
+  if numbers is [only] {
+    "The {only} times table"
+  } else {
+    "Times tables {runs(numbers).join(", ")}"
+  }
+}
+
+// Shortens each run of three or more numbers to its ends.
+fn runs(numbers: [Int]) -> List<Text> {
+  var parts = List<Text>(), start = 0
+  while start < numbers.size {
+    var last = start
+    while numbers.get(last + 1) == numbers[last] + 1 { last += 1 }
+    if last - start >= 2 {
+      parts.push("{numbers[start]} to {numbers[last]}")
+      start = last + 1
+    } else {
+      parts.push("{numbers[start]}")
+      start += 1
+    }
+  }
+
+  parts
+}
+
+fn stars(level: Level) -> Text {
+  "★".repeat(Int(level) + 1) + "☆".repeat(Level.all.size - 1 - Int(level))
+}
+
+// Three swags of flags across the top.
+fn bunting() -> List<Html> {
+  colors = ["#e8a0a0", "#f4cf7a", "#9cc9b4", "#9dbbe0"]
+  var pieces = List<Html>()
+  for swag in 0..3 {
+    left = 150 + 600 * swag
+    for flag in 0..7 {
+      x = 28 + 80 * flag
+      corners =
+        "{left + x},{sag(x)} {left + x + 64},{sag(x + 64)} {left + x + 32},{sag(x + 32) + 58}"
+      pieces.push(
+        "<polygon points=\"{corners}\" fill=\"{colors[(7 * swag + flag) % colors.size]}\"/>\n"
+      )
+    }
+
+    pieces.push(
+      "<path d=\"M{left} {sag(0)}q300 72 600 0\" fill=\"none\" stroke=\"{ink}\" stroke-width=\"3\"/>\n"
+    )
+  }
+
+  pieces
+}
+
+// How far down the page a swag's string hangs, at `x` of its 600.
+fn sag(x: Int) -> Int { 100 + x * (600 - x) / 2500 }
