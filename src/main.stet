@@ -3,26 +3,13 @@ import cli
 import io
 import system
 import ./grade
+import ./key
 import ./maker { GaveUp, Order }
 import ./options { Options }
-import ./pinwheel
 import ./puzzle { Puzzle }
 import ./worksheet
 
 const random_seeds = 1_000_000  // short enough to copy from a printed sheet
-
-fn summary(order: Order, made: Puzzle) -> Text {
-  room = made.plan.room
-  graded = grade.of(made.plan)
-  contents = [
-    made.key.size.with_noun("table", "tables"),
-    room.pillars().size.with_noun("pillar", "pillars"),
-    room.alcove_count().with_noun("alcove", "alcoves"),
-    pinwheel.find_all(room, made.key).size.with_noun("pinwheel", "pinwheels"),
-  ]
-
-  "Hall {order.seed}: {contents.join(", ")}\nLevel: {graded.describe()}"
-}
 
 fn advice(order: Order, reason: GaveUp) -> Text {
   size = "{order.width}x{order.height}"
@@ -34,6 +21,9 @@ fn advice(order: Order, reason: GaveUp) -> Text {
 
 fn save_sheets(folder: Path, order: Order, made: Puzzle) {
   io.make_folders(folder)
+
+  // The key goes first, so that a failure never leaves a new worksheet without its key.
+  save_sheet(folder, "hall-{order.seed}-key.svg", key.draw(order, made))
   save_sheet(folder, "hall-{order.seed}-worksheet.svg", worksheet.draw(order, made.plan))
 }
 
@@ -50,7 +40,8 @@ fn main() -> u8 {
     return io.report(1, "banquet: {system.unquoted_line(advice(order, reason))}")
   }
 
-  Console.print(summary(order, made))
+  Console.print("Hall {order.seed}: {made.census()}")
+  Console.print("Level: {grade.of(made.plan).describe()}")
   folder: Path = if chosen.out is some(named) { named.path() } else { "." }
   save_sheets(folder, order, made) catch e { return io.report(3, "banquet: {e}") }
   0

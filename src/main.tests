@@ -8,8 +8,9 @@ fn with_tool(scene: fn()) { scenarios.run(main, autostart: false, scene) }
 test "describes the puzzle that it made" with scenarios {
   with_tool(() => {
     stdout = """
-      Hall 1: 13 tables, 1 pillar, 4 alcoves, 1 pinwheel
+      Hall 1: 13 tables, 1 pillar, 4 alcoves and 1 pinwheel
       Level: medium, with 6 factor pairs and 35 positions to eliminate
+      Saved hall-1-key.svg
       Saved hall-1-worksheet.svg
 
       """
@@ -49,5 +50,43 @@ test "a folder that can't be made exits with 3" with scenarios {
     refusal = run_command("--seed 3 --out taken")
     expect refusal.exit_code == 3 and refusal.stderr.contains("taken")
     expect not refusal.stdout.contains("Saved")
+  })
+}
+
+fn sheet(name: Str) -> Text { read_file("hall-4-{name}.svg") else panic("it was saved") }
+
+test "the key is the worksheet's only answer, labeled from the chosen times tables" with scenarios {
+  level = each("easy", "medium", "hard")
+  with_tool(() => {
+    expect run_command("--tables 3,4,7 --up-to 6 --level {level} --seed 4").exit_code == 0
+    handed_out = read_back.plan_in(sheet("worksheet"))
+    answer_key = sheet("key")
+    tables = read_back.elements(answer_key, "table").map(rect => read_back.rect_of(rect))
+    expect brute_force.answers(handed_out).map(answer => Set.of(answer)) == [Set.of(tables)]
+    expect read_back.plan_in(answer_key).room == handed_out.room
+    expect Set.of(read_back.plan_in(answer_key).clues) == Set.of(handed_out.clues)
+    expect grade.of(handed_out).level().name == level
+
+    labels = read_back.elements(answer_key, "label")
+    expect labels.size == tables.size
+    for rect in tables {
+      label = labels.first_where(text => rect.covers(read_back.square_of(text)))
+        else panic("it's labeled")
+      numbers = read_back.content(label).words().filter_map(word => word.to_int())
+      expect [3, 4, 7].has(numbers[0]) and numbers[1] <= 6
+      expect numbers[..2].sorted() == [rect.width(), rect.height()].sorted()
+      expect numbers[2..].all(product => product == rect.area())
+    }
+  })
+}
+
+test "the key's options make the same puzzle again, and aren't on the worksheet" with scenarios {
+  with_tool(() => {
+    expect run_command("-t 2-4 --up-to 8 -l hard --seed 4").exit_code == 0
+    first = (sheet("worksheet"), sheet("key"))
+    command = sheet("key").cut_text("To make it again: ").1 else panic("the key has them")
+    expect run_command(command.cut('<').0).exit_code == 0
+    expect (sheet("worksheet"), sheet("key")) == first
+    expect not sheet("worksheet").contains("--seed")
   })
 }

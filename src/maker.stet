@@ -22,6 +22,12 @@ pub type Side = Int where min_side <= it <= max_side
 // The room, with its alcoves, fits within `width` by `height` squares.
 pub data Order { lesson: Lesson, width: Side, height: Side, level: Level, seed: Int }
 
+// The options that place this order.
+pub fn Order.command(self) -> Text {
+  tables = @lesson.times_tables.map(number => "{number}").join(",")
+  "-t {tables} --up-to {@lesson.up_to} -s {@width}x{@height} -l {@level.name} --seed {@seed}"
+}
+
 pub type GaveUp = cannot_tile | cannot_reach_level
 
 // A size that leaves space for a pinwheel of the smallest times table, and for the largest one.

@@ -1,6 +1,7 @@
 // A plan with its key. A Puzzle can only be made here, so whatever is printed keeps these rules.
 import ./geometry { Rect, Square }
 import ./lesson { Lesson }
+import ./pinwheel
 import ./plan { Plan, is_division, is_table, is_under }
 import ./solver
 
@@ -53,6 +54,15 @@ pub fn Puzzle.checked(plan: Plan, key: List<Rect>, lesson: Lesson) -> Puzzle? {
   }
 
   Puzzle { plan, key, lesson }
+}
+
+// Such as "13 tables, 1 pillar, 4 alcoves and 1 pinwheel".
+pub fn Puzzle.census(self) -> Text {
+  tables = @key.size.with_noun("table", "tables")
+  pillars = @plan.room.pillars().size.with_noun("pillar", "pillars")
+  alcoves = @plan.room.alcove_count().with_noun("alcove", "alcoves")
+  pinwheels = pinwheel.find_all(@plan.room, @key).size.with_noun("pinwheel", "pinwheels")
+  "{tables}, {pillars}, {alcoves} and {pinwheels}"
 }
 
 // An answer that only uses tables from the key has to use them all.

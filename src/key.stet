@@ -1,0 +1,89 @@
+// The teacher's sheet: every table drawn and labeled, with the pinwheels picked out.
+import markup
+import ./floor_art { ink, unit }
+import ./geometry { Rect }
+import ./grade
+import ./label
+import ./maker { Order }
+import ./page
+import ./pinwheel { Pinwheel }
+import ./puzzle { Puzzle }
+
+const plain_colors: List<Text> = ["#a9d6c1", "#aac8ee", "#cdbdea", "#cfe3a2", "#a5dde4"]
+
+// The first two alternate around a pinwheel, and the last is for its hub.
+const pinwheel_colors: List<Text> = ["#f6a08c", "#fbc56f", "#fdec9a"]
+
+const inset = 6          // between a table's edge and the grid line
+const label_height = 52  // on the page, where there's space for it
+
+pub fn draw(order: Order, made: Puzzle) -> Text {
+  extent = floor_art.extent(made.plan.room)
+  largest_font = min(70, label_height * unit / page.square_side(extent))
+  colors = choose_colors(made.key, pinwheel.find_all(made.plan.room, made.key))
+  var pieces: List<Html> = [floor_art.floor(made.plan.room)]
+  for index, rect in made.key {
+    clue = made.plan.clues.first_where(each => rect.covers(each.square))
+      else panic("a table holds a number")
+    fact = made.lesson.fact_for(rect) else panic("a table is in the lesson")
+    pieces.push(tablecloth(rect, colors[index]))
+    pieces.push(floor_art.number(clue))
+    pieces.push(lettering(label.fit(fact, rect, clue.square, largest_font)))
+  }
+
+  page.compose(order, "answer key", teachers_notes(order, made), "{pieces}", extent)
+}
+
+// Pinwheels are warm. The other tables are cool, and differ from their neighbors where they can.
+fn choose_colors(tables: [Rect], pinwheels: [Pinwheel]) -> List<Text> {
+  var colors = List<Text>()
+  for rect in tables {
+    if pinwheels.any(each => each.hub == rect) {
+      colors.push(pinwheel_colors[2])
+    } else if pinwheels.filter_map(each => each.blades.find(rect)).first() is some(side) {
+      colors.push(pinwheel_colors[side % 2])
+    } else {
+      var neighbors = List<Text>()
+      for index, color in colors {
+        if tables[index].overlaps(rect.grown(1)) { neighbors.push(color) }
+      }
+
+      rarest = plain_colors.min_by(
+        color => (neighbors.count(other => other == color), colors.count(other => other == color))
+      ) else panic("there are colors")
+      colors.push(rarest)
+    }
+  }
+
+  colors
+}
+
+// The grid shows through, so that the squares can still be counted.
+fn tablecloth(rect: Rect, color: Str) -> Html {
+  """
+    <rect class="table" x="{rect.left * unit + inset}" y="{rect.top * unit + inset}" width="{rect.width() * unit - 2 * inset}" height="{rect.height() * unit - 2 * inset}" rx="14" fill="{color}" fill-opacity="0.75" stroke="{ink}" stroke-width="4.5"/>
+
+    """
+}
+
+fn lettering(fitted: label.Label) -> Html {
+  (x, y) = floor_art.center(fitted.space)
+  angle = if fitted.is_turned { -90 } else { 0 }
+  """
+    <text class="label" x="{x}" y="{y}" dy="0.35em" transform="rotate({angle} {x} {y})" font-size="{fitted.font_size}" text-anchor="middle">{fitted.text}</text>
+
+    """
+}
+
+fn teachers_notes(order: Order, made: Puzzle) -> Html {
+  """
+    <text x="1050" y="500" font-size="60" font-weight="bold" letter-spacing="6" text-anchor="middle">ANSWER KEY</text>
+    <g font-size="38">
+    <rect x="150" y="545" width="1800" height="270" rx="24" fill="#fdf7ea" stroke="#e3d3ae" stroke-width="3"/>
+    <text x="195" y="610" font-weight="bold">This hall has {made.census()}.</text>
+    <text x="195" y="666">It's {grade.of(made.plan).describe()}.</text>
+    <text x="195" y="722">Red and orange tables interlock in a pinwheel, around a pillar or a yellow table.</text>
+    <text x="195" y="778" font-size="28">To make it again: {order.command()}</text>
+    </g>
+    """
+}
