@@ -8,8 +8,8 @@ import ./plan { Clue, Plan }
 // A level runs from its `least_effort` up to the next level's. `aim` is a typical puzzle's effort.
 pub table Level | least_effort: Int | aim: Int {
   easy          | 0                 | 20
-  medium        | 40                | 52
-  hard          | 70                | 100
+  medium        | 40                | 50
+  hard          | 60                | 100
 }
 
 pub data Grade { factor_pairs: Int, positions: Int, floor_area: Int }

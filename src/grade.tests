@@ -20,8 +20,8 @@ fn level_at(eliminations: Int) -> Level {
   Grade { factor_pairs: 10, positions: eliminations - 10, floor_area: 200 }.level()
 }
 
-test "the levels begin at 40 and 70 eliminations for each 100 squares" {
+test "the levels begin at 40 and 60 eliminations for each 100 squares" {
   expect level_at(10) == :easy and level_at(79) == :easy
-  expect level_at(80) == :medium and level_at(139) == :medium
-  expect level_at(140) == :hard and level_at(5000) == :hard
+  expect level_at(80) == :medium and level_at(119) == :medium
+  expect level_at(120) == :hard and level_at(5000) == :hard
 }

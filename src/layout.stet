@@ -8,9 +8,8 @@ const gap_cost = 5   // at each of an uncovered square's four corners
 const edge_cost = 4  // for each length of outline that gaps add
 const corner_cost = 16
 const pinch_cost = 80
-const table_reward = 8
-const strip_cost = 14  // A table that's one square wide teaches little.
-const tiny_cost = 8
+const strip_cost = 24  // A table that's one square wide teaches little.
+const tiny_cost = 12
 const repeat_cost = 60
 const times_table_reward = 40  // for each of the chosen times tables that appears
 
@@ -109,7 +108,8 @@ fn Layout.apply(edit self, change: Change) {
   fact = @lesson.fact_for(rect) else panic("only tables from the lesson are placed")
   same_area = count_others(edit @count_by_area, rect.area(), step)
   same_times_table = count_others(edit @count_by_times_table, fact.times_table, step)
-  @cost += step * @table_cost(rect, same_area, same_times_table)
+  @cost += step * @table_cost(rect, same_area)
+  if same_times_table == 0 { @cost -= step * times_table_reward }
 }
 
 // Adds or removes one, and returns how many there are apart from that one.
@@ -119,15 +119,17 @@ fn count_others(edit counts: Map<Int, Int>, key: Int, step: Int) -> Int {
   min(count, count - step)
 }
 
-fn Layout.table_cost(self, rect: Rect, same_area: Int, same_times_table: Int) -> Int {
-  var cost = -table_reward
+fn Layout.table_cost(self, rect: Rect, same_area: Int) -> Int {
+  var cost = 0
   if min(rect.width(), rect.height()) == 1 { cost += strip_cost }
   if rect.area() < 4 { cost += tiny_cost }
-  if same_times_table == 0 { cost -= times_table_reward }
 
   // One table shouldn't take over the room, and nor should one number.
-  cost += 2 * max(0, rect.area() - @floor_area / 7)
-  cost + same_area * (rect.area() + 4) * repeat_cost / @floor_area
+  cost += 2 * max(0, rect.area() - @floor_area / 6)
+  cost += same_area * (rect.area() + 4) * repeat_cost / @floor_area
+
+  // However dull a table is, it has to be better than the gap that it fills.
+  min(cost, 3 * gap_cost * rect.area())
 }
 
 // Adds up the cost at each crossing of grid lines, on or in `rect`.

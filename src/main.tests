@@ -8,8 +8,8 @@ fn with_tool(scene: fn()) { scenarios.run(main, autostart: false, scene) }
 test "describes the puzzle that it made" with scenarios {
   with_tool(() => {
     stdout = """
-      Hall 1: 13 tables, 1 pillar, 4 alcoves and 1 pinwheel
-      Level: medium, with 6 factor pairs and 35 positions to eliminate
+      Hall 1: 19 tables, 4 pillars, 4 alcoves and 2 pinwheels
+      Level: medium, with 13 factor pairs and 47 positions to eliminate
       Saved hall-1-key.svg
       Saved hall-1-worksheet.svg
 

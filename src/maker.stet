@@ -30,15 +30,13 @@ pub fn Order.command(self) -> Text {
 
 pub type GaveUp = cannot_tile | cannot_reach_level
 
-// A size that leaves space for a pinwheel of the smallest times table, and for the largest one.
+// A size that leaves space for a pinwheel of middling tables, and for the largest times table.
 pub fn usual_side(lesson: Lesson) -> Side {
   largest = lesson.times_tables.max() else panic("a lesson has a times table")
-  max(2 * smallest_times_table(lesson) + 6, largest + 3).clamp(12, max_side)
+  max(2 * middling(lesson) + 6, largest + 3).clamp(14, max_side)
 }
 
-fn smallest_times_table(lesson: Lesson) -> Int {
-  lesson.times_tables.min() else panic("a lesson has a times table")
-}
+fn middling(lesson: Lesson) -> Int { lesson.times_tables.sum() / lesson.times_tables.size }
 
 pub fn make(order: Order) -> Puzzle {
   claim if succeeds { result.lesson == order.lesson }
@@ -46,7 +44,7 @@ pub fn make(order: Order) -> Puzzle {
   var rng = random.new(order.seed), numberings = 0
   for failures in 0..max_sketches {
     // A coarser sketch has fewer pillars, and is likelier to be filled.
-    grain = smallest_times_table(order.lesson) + rng.between(0, min(failures / 3, max_side / 3))
+    grain = middling(order.lesson) + rng.between(0, min(failures / 3, max_side / 3))
     drawn = sketch.draw(order.width, order.height, grain, edit rng)
     tables = tiler.tile(drawn, order.lesson, edit rng) else continue
     room = Room(order.width, order.height, tables)

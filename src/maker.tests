@@ -46,6 +46,17 @@ test "small and narrow rooms keep every rule" {
   expect_every_rule(order, make(order))
 }
 
+test "a lesson with few shapes still fills its room" {
+  order = Order {
+    ..usual_order([2], :easy, 1),
+    lesson: Lesson { times_tables: [2], up_to: each(1, 2) },
+  }
+
+  made = make(order)
+  expect_every_rule(order, made)
+  expect made.plan.room.floor_squares().size >= 100
+}
+
 test "a seed repeats its puzzle, and another seed doesn't" {
   first = make(usual_order([2, 3], :medium, 5))
   expect make(usual_order([2, 3], :medium, 5)).plan.clues == first.plan.clues
@@ -57,12 +68,7 @@ test "says whether it was the room or the level that couldn't be had" {
   cramped = Order { ..usual_order([12], :easy, 1), width: 10, height: 10 }
   expect make(cramped) fails :cannot_tile
 
-  dominoes = Lesson { times_tables: [2], up_to: 1 }
-  expect make(Order {
-    lesson: dominoes,
-    width: 6,
-    height: 6,
-    level: :hard,
-    seed: 1,
-  }) fails :cannot_reach_level
+  // There's space for only about five tables, which leaves few choices.
+  crowded = Order { ..usual_order([5], :hard, 1), width: 10, height: 10 }
+  expect make(crowded) fails :cannot_reach_level
 }

@@ -4,8 +4,7 @@ import ./geometry { Grid, Rect }
 
 pub data Sketch { hall: Rect, alcoves: List<Rect>, pillars: List<Rect>, bounds: Rect }
 
-// Every table has a side at least as long as `grain`, so a coarse grain needs fewer, wider
-// features.
+// `grain` is a typical table's side. A coarse grain gets fewer pillars and wider alcoves.
 pub fn draw(width: Int, height: Int, grain: Int, edit rng: Rng) -> Sketch {
   deepest = if min(width, height) < 12 { 1 } else { 2 + min(width, height) / 24 }
   north = rng.between(1, deepest)
@@ -54,9 +53,9 @@ data Span { start: Int, size: Int }
 
 // Where the alcoves go along a wall: in the middle, in a mirrored pair, or both.
 fn recesses(length: Int, grain: Int, edit rng: Rng) -> List<Span> {
-  widest = max(max(4, grain + 1), length / 6)
-  size = rng.between(2, widest)
-  count = rng.between(1, ((length - 1) / (size + 3)).clamp(1, 3))
+  widest = max(max(5, grain + 1), length / 6)
+  size = rng.between(if length < 10 { 2 } else { 3 }, widest)
+  count = rng.between(1, ((length - 1) / (size + 2)).clamp(1, 3))
   var spans = List<Span>()
   if count % 2 == 1 {
     fitted = min(size, length / 2)
@@ -76,8 +75,9 @@ fn recesses(length: Int, grain: Int, edit rng: Rng) -> List<Span> {
 
 // Where the pillars go along one axis, evenly and with room for tables between them.
 fn colonnade(length: Int, pillar_side: Int, grain: Int, edit rng: Rng) -> List<Int> {
-  bay = max(max(grain, rng.between(3, 4)), length / 6) + pillar_side
-  count = max(1, (length + pillar_side) / bay - 1)
+  bay = max(max(grain, rng.between(4, 5)), length / 6) + pillar_side
+  has_space_for_two = length >= 2 * max(grain, 3) + 2 * pillar_side + 2
+  count = max(if has_space_for_two { 2 } else { 1 }, (length + pillar_side) / bay - 1)
   free = length - pillar_side
   inset = (length + pillar_side) / (count + 1) - pillar_side
   if count == 1 { return [(free + rng.below(2)) / 2] }

@@ -14,7 +14,7 @@ const trials_per_square = 60
 const first_tolerance = 120
 const squares_per_pinwheel = 110
 const tries_per_pinwheel = 60
-const ragged_cost = 6  // for each square by which a pinwheel falls short of a rectangle
+const ragged_cost = 5  // for each square by which a pinwheel falls short of a rectangle
 
 data Shape { width: Int, height: Int }
 
