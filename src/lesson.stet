@@ -28,3 +28,21 @@ pub fn Lesson.fact_for(self, rect: Rect) -> Fact? {
 }
 
 pub fn Lesson.allows(self, rect: Rect) -> Bool { @fact_for(rect) is not none }
+
+// Lists the times tables, with each run of three or more cut down to its ends and `link`.
+pub fn Lesson.runs(self, link: Str) -> List<Text> {
+  var parts = List<Text>(), start = 0
+  while start < @times_tables.size {
+    var last = start
+    while @times_tables.get(last + 1) == @times_tables[last] + 1 { last += 1 }
+    if last - start >= 2 {
+      parts.push("{@times_tables[start]}{link}{@times_tables[last]}")
+      start = last + 1
+    } else {
+      parts.push("{@times_tables[start]}")
+      start += 1
+    }
+  }
+
+  parts
+}

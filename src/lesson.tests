@@ -13,3 +13,8 @@ test "a times table runs from × 1 to its end" {
 test "the right area in a shape from another times table isn't allowed" {
   expect not sevens().allows(Rect(0, 0, 14, 2))
 }
+
+test "long runs of times tables are shortened" {
+  expect Lesson { times_tables: [2, 3, 4, 5, 7, 9, 10], up_to: 12 }.runs("-")
+    == ["2-5", "7", "9", "10"]
+}

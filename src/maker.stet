@@ -24,7 +24,7 @@ pub data Order { lesson: Lesson, width: Side, height: Side, level: Level, seed: 
 
 // The options that place this order.
 pub fn Order.command(self) -> Text {
-  tables = @lesson.times_tables.map(number => "{number}").join(",")
+  tables = @lesson.runs("-").join(",")
   "-t {tables} --up-to {@lesson.up_to} -s {@width}x{@height} -l {@level.name} --seed {@seed}"
 }
 

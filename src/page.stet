@@ -3,6 +3,7 @@ import markup
 import ./floor_art { ink, unit }
 import ./geometry { Rect }
 import ./grade { Level }
+import ./lesson { Lesson }
 import ./maker { Order }
 
 const plan_box = Rect { left: 150, top: 880, right: 1950, bottom: 2720 }
@@ -16,13 +17,15 @@ pub fn compose(order: Order, kind: Str, panel: Html, drawing: Html, extent: Rect
   left = (plan_box.left + plan_box.right - side * (extent.left + extent.right)) / 2
   top = (plan_box.top + plan_box.bottom - side * (extent.top + extent.bottom)) / 2
   scale = (F64(side) / F64(unit)).to_fixed(2)
+  subtitle = "{name_times_tables(order.lesson)} · {stars(order.level)} {order.level.name}"
+  subtitle_size = min(42, 3600 / subtitle.char_count())
   svg: Html = """
     <svg xmlns="http://www.w3.org/2000/svg" width="210mm" height="297mm" viewBox="0 0 2100 2970" font-family="Helvetica, Arial, 'Liberation Sans', sans-serif" fill="{ink}">
     <title>Divide the Banquet Hall: {kind} for hall {order.seed}</title>
     <rect width="2100" height="2970" fill="#fff"/>
     {bunting()}
     <text x="1050" y="315" font-family="Georgia, 'Liberation Serif', serif" font-size="104" font-weight="bold" text-anchor="middle">Divide the Banquet Hall</text>
-    <text x="1050" y="390" font-size="42" fill="{accent}" text-anchor="middle">{name_times_tables(order.lesson.times_tables)} · {stars(order.level)} {order.level.name}</text>
+    <text x="1050" y="390" font-size="{subtitle_size}" fill="{accent}" text-anchor="middle">{subtitle}</text>
     {panel}
     <g transform="translate({left} {top}) scale({scale})">
     {drawing}
@@ -40,30 +43,9 @@ pub fn square_side(extent: Rect) -> Int {
   min(widest_square, min(plan_box.width() / extent.width(), plan_box.height() / extent.height()))
 }
 
-fn name_times_tables(numbers: [Int]) -> Text {
-  if numbers is [only] {
-    "The {only} times table"
-  } else {
-    "Times tables {runs(numbers).join(", ")}"
-  }
-}
-
-// Shortens each run of three or more numbers to its ends.
-fn runs(numbers: [Int]) -> List<Text> {
-  var parts = List<Text>(), start = 0
-  while start < numbers.size {
-    var last = start
-    while numbers.get(last + 1) == numbers[last] + 1 { last += 1 }
-    if last - start >= 2 {
-      parts.push("{numbers[start]} to {numbers[last]}")
-      start = last + 1
-    } else {
-      parts.push("{numbers[start]}")
-      start += 1
-    }
-  }
-
-  parts
+fn name_times_tables(lesson: Lesson) -> Text {
+  if lesson.times_tables is [only] { return "The {only} times table" }
+  "Times tables {lesson.runs(" to ").join(", ")}"
 }
 
 fn stars(level: Level) -> Text {
