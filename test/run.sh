@@ -1,6 +1,30 @@
 #!/bin/sh
-# Runs the built program, $PROGRAM, in an empty folder.
+# Runs the built program, $PROGRAM, in an empty folder, on the largest and the most awkward rooms.
 set -eu
 
-"$PROGRAM" --help | grep -q usage
-"$PROGRAM" --seed 7 | grep -q 'Level: medium'
+fail() { echo "$1"; exit 1; }
+
+# Makes a puzzle, and checks that the key has a table and a label for each number on the worksheet.
+check() {
+  rm -rf sheets
+  "$PROGRAM" "$@" --seed 1 --out sheets > summary || fail "$*: no puzzle was made"
+  tables=$(sed -n 's/^Hall 1: \([0-9]*\) tables.*/\1/p' summary)
+  [ "$(grep -c 'class="number"' sheets/hall-1-worksheet.svg)" = "$tables" ] || fail "$*: numbers"
+  [ "$(grep -c 'class="table"' sheets/hall-1-key.svg)" = "$tables" ] || fail "$*: tables"
+  [ "$(grep -c 'class="label"' sheets/hall-1-key.svg)" = "$tables" ] || fail "$*: labels"
+}
+
+check --size 40x40 --level hard
+check --size 40x40 --tables 1-40 --up-to 9223372036854775807
+check --size 6x6
+check --tables 11 --level hard
+check --tables 12 --level easy
+
+# With no options, it picks a seed and saves here.
+"$PROGRAM" > summary
+seed=$(sed -n 's/^Hall \([0-9]*\):.*/\1/p' summary)
+[ -s "hall-$seed-worksheet.svg" ] && [ -s "hall-$seed-key.svg" ] || fail "the sheets are missing"
+
+code=0
+"$PROGRAM" --tables 12 --size 8x8 --out nothing 2> message || code=$?
+[ "$code" = 1 ] && [ ! -e nothing ] || fail "an impossible room should exit with 1, and save nothing"
