@@ -5,8 +5,9 @@
   reading, so that every label in the key is a fact that the class is learning. With only the 12
   times table, a 12 is set out as 12 × 1 and never as 3 × 4. A pupil may still try any rectangle,
   and the answer is the only one among all of them.
-- **Is the grade a total, or a rate?** We grade by eliminations per table, so a large room of
-  obvious tables is long, but still easy.
+- **Is the grade a total, or a rate?** We grade by eliminations per 100 squares of floor, so that
+  each level can be had for each times table. So a large easy room is still long work. The
+  boundaries between the levels haven't been tried on pupils.
 
 ## Rules that must always hold
 1. The tables in the key cover every floor square exactly once, and never a pillar or a wall.
@@ -16,3 +17,18 @@
 5. Every room has a pillar, an alcove and a pinwheel.
 6. The puzzle is as hard as the teacher asked for.
 7. The worksheet shows the same puzzle as its key, and gives none of the answer away.
+
+## Other rules
+- A pinwheel is four tables around a pillar or a fifth table, each starting level with one of its
+  corners and running past the next. Together they needn't make a rectangle.
+- An alcove has wall on three sides, and is at most half as wide as the room. A pillar is at most
+  2 by 2, with floor all around it.
+- Where the times tables can't fill a symmetrical hall, the walls and pillars follow the tables, so
+  the room may be lopsided or smaller than `--size`.
+- A puzzle can be solved by elimination alone. One that needs a guess is treated as ambiguous.
+- No table is a single square, even in the 1 times table.
+- The tiler favors using every chosen times table, but one may be missing.
+- A side is at most 40 squares so that the sheet can be read, and so a times table is at most 40.
+- A label names the times table first, as in 7 × 4, and adds "= 28" where there's space.
+- The key gives the options that make the puzzle again. The worksheet gives only the hall's number.
+- The key is saved first. Sheets with the same hall number in that folder are replaced.
