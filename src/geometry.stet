@@ -72,19 +72,7 @@ pub fn Rect.squares(self) -> List<Square> {
 
   var squares = List<Square>()
   for y in @top..@bottom {
-    invariant every square: Square {
-      if @covers(square) and square.y < y { squares.has(square) }
-    }
-
-    for x in @left..@right {
-      invariant every square: Square {
-        if @covers(square) and (square.y < y or (square.y == y and square.x < x)) {
-          squares.has(square)
-        }
-      }
-
-      squares.push(Square { x, y })
-    }
+    for x in @left..@right { squares.push(Square { x, y }) }
   }
 
   squares

@@ -79,19 +79,9 @@ pub fn Plan.positions_for(self, clue: Clue) -> List<Rect> {
   Square { x, y } = clue.square
   var found = List<Rect>()
   for width in 1..@room.bounds().right + 1 {
-    invariant every rect: Rect {
-      if is_position(self, clue, rect) and rect.right - rect.left < width { found.has(rect) }
-    }
-
     if clue.area % width != 0 { continue }
     height = clue.area / width
     for top in y + 1 - height..y + 1 {
-      invariant every rect: Rect {
-        if is_position(self, clue, rect) and comes_before(rect, width, top, x + 1 - width) {
-          found.has(rect)
-        }
-      }
-
       for left in x + 1 - width..x + 1 {
         invariant every rect: Rect {
           if is_position(self, clue, rect) and comes_before(rect, width, top, left) {

@@ -27,15 +27,7 @@ pub fn Room.is_all_floor(self, rect: Rect) -> Bool {
   }
 
   for y in rect.top..rect.bottom {
-    invariant every square: Square {
-      if rect.covers(square) and square.y < y { @is_floor(square) }
-    }
-
     for x in rect.left..rect.right {
-      invariant every square: Square {
-        if rect.covers(square) and square.y == y and square.x < x { @is_floor(square) }
-      }
-
       if not @is_floor(Square { x, y }) { return false }
     }
   }

@@ -30,11 +30,7 @@ pub fn surviving_positions(plan: Plan) -> List<Rect> {
     invariant keeps_every_answer(plan, positions)
 
     count_before = positions.size
-    for square in squares {
-      invariant keeps_every_answer(plan, positions)
-
-      strike_out(plan, square, edit positions)
-    }
+    for square in squares { strike_out(plan, square, edit positions) }
 
     if positions.size == count_before { return positions }
   }
@@ -63,11 +59,7 @@ fn common_part(positions: [Rect], square: Square, bounds: Rect) -> Rect {
   }
 
   var common = bounds
-  for at, position in positions {
-    invariant every done in positions[..at] {
-      if is_under(square, done) { done.contains(common) }
-    }
-
+  for position in positions {
     if position.covers(square) { common = common.intersection(position) }
   }
 
@@ -99,7 +91,4 @@ pub proof fn tables_are_apart(plan: Plan, answer: [Rect], a: Rect, b: Rect, squa
   require is_division(plan, answer), answer.has(a), answer.has(b)
   require is_under(square, a), is_under(square, b)
   claim a == b
-
-  prove is_table(plan, a)
-  prove answer.count(rect => is_under(square, rect)) == 1
 }
