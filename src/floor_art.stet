@@ -21,7 +21,7 @@ pub fn floor(room: Room) -> Html {
 
   // The floor is drawn over the inner half of the wall's stroke, so that no square is narrowed.
   """
-    <path d="{outer_wall(room)}" fill="none" stroke="{ink}" stroke-width="36" stroke-linecap="square"/>
+    <path class="wall" d="{outer_wall(room)}" fill="none" stroke="{ink}" stroke-width="36" stroke-linecap="square"/>
     <path class="floor" d="{squares}" fill="#fff" stroke="#b3aebb" stroke-width="2.5"/>
     {room.pillars().map(block => pillar(block))}
     """

@@ -1,4 +1,5 @@
 // Lets tests draw their rooms and tables as rows of text.
+import random
 import ./geometry { Rect, Square, hull_of }
 import ./plan { Clue, Plan }
 import ./room { Room }
@@ -27,4 +28,23 @@ pub fn plan_of(rows: [Str]) -> Plan {
   })
 
   Plan { room: room_of(rows), clues }
+}
+
+// A few overlapping pieces of floor, with a few blocks taken out. Many such rooms have pillars and
+// alcoves, or something that nearly is one, and most don't reach all four of their bounds.
+pub fn random_room(seed: Int) -> Room {
+  var rng = random.new(seed)
+  var pieces: List<Rect> = [Rect(2, 2, rng.between(4, 8), rng.between(4, 7))], blocks = List<Rect>()
+  for _ in 0..rng.below(6) {
+    pieces.push(Rect(rng.below(8), rng.below(7), rng.between(1, 5), rng.between(1, 5)))
+  }
+
+  for _ in 0..rng.below(4) {
+    blocks.push(Rect(rng.between(3, 7), rng.between(3, 6), rng.between(1, 3), rng.between(1, 3)))
+  }
+
+  squares = pieces
+    .flat_map(piece => piece.squares())
+    .filter(square => not blocks.any(block => block.covers(square)))
+  Room(12, 11, squares.map(square => square.rect()))
 }

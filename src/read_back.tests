@@ -43,3 +43,17 @@ pub fn plan_in(svg: Str) -> Plan {
     .map(text => Clue { square: square_of(text), area: whole(content(text)) })
   Plan { room: Room(40, 40, squares), clues }
 }
+
+// A line on the floor, from one point to another, in floor units.
+pub data Stroke { start: (Int, Int), end: (Int, Int) }
+
+pub fn walls_in(svg: Str) -> List<Stroke> {
+  [wall] = elements(svg, "wall") else panic("one path has all the walls")
+  between(wall, " d=\"M", "\"").split('M').map(piece => {
+    is_level = piece.contains("h")
+    (point, some(length)) = piece.cut(if is_level { 'h' } else { 'v' }) else panic("it's a line")
+    (x, some(y)) = point.cut(' ') else panic("a line starts at a point")
+    (dx, dy) = if is_level { (whole(length), 0) } else { (0, whole(length)) }
+    Stroke { start: (whole(x), whole(y)), end: (whole(x) + dx, whole(y) + dy) }
+  })
+}
