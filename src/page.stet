@@ -4,7 +4,7 @@ import ./floor_art { ink, unit }
 import ./geometry { Rect }
 import ./grade { Level }
 import ./lesson { Lesson }
-import ./maker { Order }
+import ./maker { Order, max_side }
 
 const plan_box = Rect { left: 150, top: 880, right: 1950, bottom: 2720 }
 const widest_square = 170
@@ -13,9 +13,7 @@ const accent = "#a8323e"
 // `panel` goes between the heading and the plan, in page units. `drawing` is in floor units, and
 // `extent` is the squares that it covers.
 pub fn compose(order: Order, kind: Str, panel: Html, drawing: Html, extent: Rect) -> Text {
-  side = square_side(extent)
-  left = (plan_box.left + plan_box.right - side * (extent.left + extent.right)) / 2
-  top = (plan_box.top + plan_box.bottom - side * (extent.top + extent.bottom)) / 2
+  Placement { left, top, side } = place(extent)
   scale = (F64(side) / F64(unit)).to_fixed(2)
   subtitle = "{name_times_tables(order.lesson)} · {stars(order.level)} {order.level.name}"
   subtitle_size = min(42, 3600 / subtitle.char_count())
@@ -27,7 +25,7 @@ pub fn compose(order: Order, kind: Str, panel: Html, drawing: Html, extent: Rect
     <text x="1050" y="315" font-family="Georgia, 'Liberation Serif', serif" font-size="104" font-weight="bold" text-anchor="middle">Divide the Banquet Hall</text>
     <text x="1050" y="390" font-size="{subtitle_size}" fill="{accent}" text-anchor="middle">{subtitle}</text>
     {panel}
-    <g transform="translate({left} {top}) scale({scale})">
+    <g class="plan" transform="translate({left} {top}) scale({scale})">
     {drawing}
     </g>
     <text x="1050" y="2850" font-size="26" fill="#77707f" text-anchor="middle">Hall {order.seed} · {kind}</text>
@@ -38,9 +36,29 @@ pub fn compose(order: Order, kind: Str, panel: Html, drawing: Html, extent: Rect
   svg.xml()
 }
 
-// How long a square is on the page.
-pub fn square_side(extent: Rect) -> Int {
-  min(widest_square, min(plan_box.width() / extent.width(), plan_box.height() / extent.height()))
+// Where the corner of square (0, 0) lands on the page, and how long a square is there.
+pub data Placement { left: Int, top: Int, side: Int }
+
+// Centers the squares of `extent` in the space for the plan.
+pub fn place(extent: Rect) -> Placement {
+  require Rect(0, 0, max_side, max_side).contains(extent), extent.width() > 0, extent.height() > 0
+
+  // The floor is 15 mm in from the sides of the paper, below the panel and above the footer.
+  claim 150 <= result.left + result.side * extent.left
+  claim result.left + result.side * extent.right <= 2100 - 150
+  claim 880 <= result.top + result.side * extent.top
+  claim result.top + result.side * extent.bottom <= 2720
+
+  // A square is never too small to read.
+  claim result.side >= 45
+
+  side =
+    min(widest_square, min(plan_box.width() / extent.width(), plan_box.height() / extent.height()))
+  Placement {
+    left: (plan_box.left + plan_box.right - side * (extent.left + extent.right)) / 2,
+    top: (plan_box.top + plan_box.bottom - side * (extent.top + extent.bottom)) / 2,
+    side,
+  }
 }
 
 fn name_times_tables(lesson: Lesson) -> Text {

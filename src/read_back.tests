@@ -57,3 +57,17 @@ pub fn walls_in(svg: Str) -> List<Stroke> {
     Stroke { start: (whole(x), whole(y)), end: (whole(x) + dx, whole(y) + dy) }
   })
 }
+
+// Where these squares land on the page, in tenths of a millimeter.
+pub fn on_page(svg: Str, squares: Rect) -> Rect {
+  [plan] = elements(svg, "plan") else panic("one group has the whole plan")
+  (x, some(y)) = between(plan, "transform=\"translate(", ")").cut(' ') else panic("it's a point")
+  scale = between(plan, ") scale(", ")\"").to_float() else panic("it's a number")
+  side = (100.0 * scale).round().to_int() else panic("it's finite")
+  Rect {
+    left: whole(x) + side * squares.left,
+    top: whole(y) + side * squares.top,
+    right: whole(x) + side * squares.right,
+    bottom: whole(y) + side * squares.bottom,
+  }
+}
