@@ -16,6 +16,28 @@ fn between(text: Str, start: Str, end: Str) -> Str {
 pub fn whole(text: Str) -> Int { text.to_int() else panic("it's a whole number") }
 pub fn attribute(element: Str, name: Str) -> Int { whole(between(element, " {name}=\"", "\"")) }
 pub fn content(element: Str) -> Str { between(element, ">", "<") }
+pub fn fill(element: Str) -> Str { between(element, " fill=\"", "\"") }
+
+// What's written on the page, apart from the plan's numbers and labels.
+pub fn wording(svg: Str) -> List<Str> {
+  svg.lines()
+    .filter(line => line.starts_with("<text ") and not line.contains(" class="))
+    .map(line => content(line))
+}
+
+pub type Hue = red | orange | yellow | cool | gray
+
+// What a reader would call an element's color.
+pub fn hue(element: Str) -> Hue {
+  [red, green, blue] = [1, 3, 5].map(at => {
+    Int(fill(element)[at..at + 2].parse_digits(16) else panic("a color is in hex"))
+  }) else panic("there are three")
+
+  if max(red, max(green, blue)) - min(red, min(green, blue)) < 32 { return :gray }
+  if red <= green or red <= blue { return :cool }
+  degrees = 60 * (green - blue) / (red - min(green, blue))
+  if degrees < 20 { :red } else if degrees < 45 { :orange } else { :yellow }
+}
 
 // The square that an element's x and y are in.
 pub fn square_of(element: Str) -> Square {

@@ -1,6 +1,7 @@
 import ./lesson { Lesson }
 import ./pictures { plan_of }
 import ./read_back
+import ./sample
 
 fn order_for(times_tables: List<Int>) -> Order {
   Order { lesson: Lesson { times_tables, up_to: 12 }, width: 6, height: 6, level: :medium, seed: 8 }
@@ -26,6 +27,29 @@ test "the order of the clues leaves no trace" {
 
 test "the heading names the times tables and the level" {
   expect draw(order_for([7]), small_plan()).contains(">The 7 times table · ★★☆ medium<")
+  expect draw(Order { ..order_for([7]), level: :easy }, small_plan()).contains(" · ★☆☆ easy<")
+  expect draw(Order { ..order_for([7]), level: :hard }, small_plan()).contains(" · ★★★ hard<")
   expect draw(order_for([2, 3, 4, 7, 9, 10]), small_plan())
     .contains(">Times tables 2 to 4, 7, 9, 10 ·")
+}
+
+test "gives the pupil the rules and the hall's number, and nothing from the key" {
+  seed = each(0, 731, -5)
+  svg = draw(sample.order(seed), sample.made().plan)
+  expect read_back.wording(svg) == [
+    "Divide the Banquet Hall",
+    "Times tables 2, 3 · ★★☆ medium",
+    "Name",
+    "Date",
+    "Divide the whole floor into rectangular tables.",
+    "Each table holds one number: how many squares it covers.",
+    "Tables can't overlap, or cover a pillar.",
+    "There is only one answer, and you never have to guess.",
+    "6",
+    "6",
+    "A 6 could be 2 × 3 …",
+    "… or 1 × 6.",
+    "Hall {seed} · worksheet",
+  ]
+  expect svg.contains("<title>Divide the Banquet Hall: worksheet for hall {seed}</title>")
 }

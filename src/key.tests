@@ -1,0 +1,40 @@
+import ./read_back
+import ./sample
+
+fn sample_key(seed: Int) -> Text { draw(sample.order(seed), sample.made()) }
+
+test "tells the teacher what the hall has, how hard it is and which hall it is" {
+  seed = each(0, 731, -5)
+  svg = sample_key(seed)
+  expect read_back.wording(svg) == [
+    "Divide the Banquet Hall",
+    "Times tables 2, 3 · ★★☆ medium",
+    "ANSWER KEY",
+    "This hall has 13 tables, 1 pillar, 3 alcoves and 2 pinwheels.",
+    "It's medium, with 1 factor pair and 16 positions to eliminate.",
+    "Red and orange tables interlock in a pinwheel, around a pillar or a yellow table.",
+    "To make it again: -t 2,3 --up-to 5 -s 8x6 -l medium --seed {seed}",
+    "Hall {seed} · answer key",
+  ]
+  expect svg.contains("<title>Divide the Banquet Hall: answer key for hall {seed}</title>")
+}
+
+test "blades are red and orange by turns, a hub is yellow, and no other table is warm" {
+  cloths = read_back.elements(sample_key(1), "table")
+  expect cloths.map(cloth => read_back.rect_of(cloth)) == sample.made().key
+  hues = cloths.map(cloth => read_back.hue(cloth))
+  expect hues[..4] == [:red, :orange, :red, :orange]
+  expect hues[4..9] == [:yellow, :red, :orange, :red, :orange]
+  expect hues[9..] == [:cool, :cool, :cool, :cool]
+}
+
+test "plain tables that touch have different colors, even once each color has been used" {
+  stripes =
+    List.filled_by(6, x => Rect(2 * x, 0, 1, 2)) + List.filled_by(6, x => Rect(2 * x + 1, 0, 1, 2))
+  colors = choose_colors(stripes, [])
+  for index, rect in stripes {
+    for other in 0..index {
+      if (stripes[other].left - rect.left).abs() == 1 { expect colors[other] != colors[index] }
+    }
+  }
+}
