@@ -21,8 +21,9 @@
 ## Other rules
 - A pinwheel is four tables around a pillar or a fifth table, each starting level with one of its
   corners and running past the next. Together they needn't make a rectangle.
-- An alcove has wall on three sides, and is at most half as wide as the room. A pillar is at most
-  2 by 2, with floor all around it.
+- An alcove has wall on three sides, and opens onto floor that's wider at both ends. It's at most
+  half as wide as the room that's drawn, which may be smaller than `--size`.
+- A pillar is at most 2 by 2, with floor all around it.
 - Where the times tables can't fill a symmetrical hall, the walls and pillars follow the tables, so
   the room may be lopsided or smaller than `--size`.
 - A puzzle can be solved by elimination alone. One that needs a guess is treated as ambiguous.

@@ -1,16 +1,11 @@
 // Draws a room and its numbers in SVG, where each square is `unit` long.
 import markup
-import ./geometry { Rect, Square, hull_of }
+import ./geometry { Rect, Square }
 import ./plan { Clue }
 import ./room { Room }
 
 pub const unit = 100
 pub const ink = "#2b2633"
-
-// In squares.
-pub fn extent(room: Room) -> Rect {
-  hull_of(room.floor_squares().map(square => square.rect())) else panic("a room has a floor")
-}
 
 // The walls, the pillars and the squared floor.
 pub fn floor(room: Room) -> Html {

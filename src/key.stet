@@ -18,7 +18,7 @@ const inset = 6          // between a table's edge and the grid line
 const label_height = 52  // on the page, where there's space for it
 
 pub fn draw(order: Order, made: Puzzle) -> Text {
-  extent = floor_art.extent(made.plan.room)
+  extent = made.plan.room.extent()
   largest_font = min(70, label_height * unit / page.place(extent).side)
   colors = choose_colors(made.key, pinwheel.find_all(made.plan.room, made.key))
   var pieces: List<Html> = [floor_art.floor(made.plan.room)]

@@ -1,4 +1,5 @@
 import ./brute_force
+import ./by_the_book
 import ./geometry { Rect }
 
 fn usual_order(times_tables: List<Int>, level: Level, seed: Int) -> Order {
@@ -55,6 +56,12 @@ test "a lesson with few shapes still fills its room" {
   made = make(order)
   expect_every_rule(order, made)
   expect made.plan.room.floor_squares().size >= 100
+}
+
+test "a room that's narrower than its order still has an alcove" {
+  // This order used to get a room whose only recess was more than half as wide as the floor.
+  order = Order { ..usual_order([4], :easy, 22), width: 9, height: 14 }
+  expect by_the_book.alcoves(make(order).plan.room).size > 0
 }
 
 test "a seed repeats its puzzle, and another seed doesn't" {

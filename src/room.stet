@@ -41,6 +41,11 @@ pub fn Room.floor_squares(self) -> List<Square> {
   @bounds().squares().filter(square => @is_floor(square))
 }
 
+// How far the floor reaches, which may be less than the bounds. It's empty if there's no floor.
+pub fn Room.extent(self) -> Rect {
+  hull_of(@floor_squares().map(square => square.rect())) else Rect(0, 0, 0, 0)
+}
+
 // The solid parts that aren't joined to the outer wall.
 fn Room.islands(self) -> List<List<Square>> {
   var solids = regions(@bounds().grown(1), square => not @is_floor(square))
@@ -66,7 +71,8 @@ pub fn Room.pillars(self) -> List<Rect> { @islands().filter_map(island => @as_pi
 pub fn Room.alcove_count(self) -> Int {
   var count = 0, turned = copy self
   for _ in 0..4 {
-    count += turned.floor_squares().count(square => turned.is_north_alcove(square))
+    room_width = turned.extent().width()
+    count += turned.floor_squares().count(square => turned.is_north_alcove(square, room_width))
     turned = turned.quarter_turn()
   }
 
@@ -74,11 +80,11 @@ pub fn Room.alcove_count(self) -> Int {
 }
 
 // Whether `corner` is the top left square of an alcove in the north wall.
-fn Room.is_north_alcove(self, corner: Square) -> Bool {
+fn Room.is_north_alcove(self, corner: Square, room_width: Int) -> Bool {
   var right = corner.x
   while @is_floor(Square { x: right, y: corner.y }) { right += 1 }
   width = right - corner.x
-  if 2 * width > @bounds().width() { return false }
+  if 2 * width > room_width { return false }
 
   var y = corner.y
   while @is_all_floor(Rect(corner.x, y, width, 1))

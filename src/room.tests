@@ -1,4 +1,5 @@
-import ./pictures { room_of }
+import ./by_the_book
+import ./pictures { random_room, room_of }
 
 test "finds the pillars and alcoves of a hall" {
   hall = room_of([
@@ -23,6 +24,11 @@ test "a cut corner or a wide bay isn't an alcove" {
   expect room_of(["#....#", "......", "......", "......", "......"]).alcove_count() == 0
 }
 
+test "a bay is measured against the room, and not the unused space around it" {
+  expect room_of(["#....###", "......##", "......##"]).alcove_count() == 0
+  expect room_of(["#...####", "......##", "......##"]).alcove_count() == 1
+}
+
 test "a hall needs a pillar and an alcove" {
   expect room_of(["##..##", "......", "..#...", "......"]).is_hall()
   expect not room_of(["##..##", "......", "......", "......"]).is_hall()
@@ -35,4 +41,17 @@ test "a hall has no odd holes, slits, touching corners or second rooms" {
   expect not room_of(["##..###", ".......", ".#.#...", "....#..", "......."]).is_hall()
   expect not room_of(["##..###", ".......", ".#.....", ".......", "...#..."]).is_hall()
   expect not room_of(["##..#####", "......##.", "..#...##.", "......##."]).is_hall()
+}
+
+test "random rooms have the pillars and alcoves that the notes describe" {
+  var with_pillar = 0, with_alcove = 0
+  for seed in 0..600 {
+    room = random_room(seed)
+    expect room.pillars() == by_the_book.pillars(room)
+    expect room.alcove_count() == by_the_book.alcoves(room).size
+    if room.pillars().size > 0 { with_pillar += 1 }
+    if room.alcove_count() > 0 { with_alcove += 1 }
+  }
+
+  expect with_pillar >= 50 and with_alcove >= 50
 }

@@ -10,7 +10,7 @@ pub fn draw(order: Order, plan: Plan) -> Text {
   // The clues come in the order of their tables, which is a hint.
   clues = plan.clues.sorted_by(clue => (clue.square.y, clue.square.x))
   drawing: Html = "{floor_art.floor(plan.room)}{clues.map(clue => floor_art.number(clue))}"
-  page.compose(order, "worksheet", instructions(), drawing, floor_art.extent(plan.room))
+  page.compose(order, "worksheet", instructions(), drawing, plan.room.extent())
 }
 
 fn instructions() -> Html {
