@@ -1,6 +1,7 @@
 // Slow models that follow the words of NOTES.md and README.md. They ask a room only which squares
 // are floor, and share no other logic with the program.
 import ./geometry { Rect, Square }
+import ./plan { Plan }
 import ./read_back { Stroke }
 import ./room { Room }
 
@@ -56,8 +57,7 @@ pub fn walls(room: Room) -> List<Stroke> {
 }
 
 fn is_indoors(room: Room, blocks: [Rect], x: Int, y: Int) -> Bool {
-  room.is_floor(Square { x, y })
-    or blocks.any(block => block.left <= x < block.right and block.top <= y < block.bottom)
+  room.is_floor(Square { x, y }) or blocks.any(block => holds(block, Square { x, y }))
 }
 
 // "An alcove has wall on three sides, and is at most half as wide as the room." Its fourth side
@@ -99,3 +99,71 @@ pub fn alcoves(room: Room) -> List<Rect> {
 }
 
 fn spread(places: [Int]) -> Int { (places.max() else -1) - (places.min() else 0) + 1 }
+
+pub data Wheel { hub: Rect, blades: List<Rect> }
+
+// "Four tables around a pillar or a fifth table, each starting level with one of its corners and
+// running past the next." The blades go north, east, south and west.
+pub fn pinwheels(room: Room, tables: [Rect]) -> List<Wheel> {
+  var found = List<Wheel>()
+  for hub in pillars(room) + tables {
+    north = tables.filter(rect => rect.bottom == hub.top)
+    east = tables.filter(rect => rect.left == hub.right)
+    south = tables.filter(rect => rect.top == hub.bottom)
+    west = tables.filter(rect => rect.right == hub.left)
+    clockwise = north.filter(rect => rect.left == hub.left and rect.right > hub.right)
+      + east.filter(rect => rect.top == hub.top and rect.bottom > hub.bottom)
+      + south.filter(rect => rect.right == hub.right and rect.left < hub.left)
+      + west.filter(rect => rect.bottom == hub.bottom and rect.top < hub.top)
+    other_way = north.filter(rect => rect.right == hub.right and rect.left < hub.left)
+      + east.filter(rect => rect.bottom == hub.bottom and rect.top < hub.top)
+      + south.filter(rect => rect.left == hub.left and rect.right > hub.right)
+      + west.filter(rect => rect.top == hub.top and rect.bottom > hub.bottom)
+    if clockwise.size == 4 { found.push(Wheel { hub, blades: clockwise }) }
+    if other_way.size == 4 { found.push(Wheel { hub, blades: other_way }) }
+  }
+
+  found
+}
+
+pub data Work { factor_pairs: Int, positions: Int, level: Text }
+
+// "A position has that area, stands on the floor and holds no other number. The grade counts the
+// wrong positions, and the wrong factor pairs that have a position." `key` has the right ones.
+pub fn work(plan: Plan, key: [Rect]) -> Work {
+  var wrong_pairs = Set<(Square, Int, Int)>(), positions = 0
+  bounds = plan.room.bounds()
+  for top in 0..bounds.bottom {
+    for left in 0..bounds.right {
+      for right in left + 1..=bounds.right {
+        for bottom in top + 1..=bounds.bottom {
+          if floor_in(plan.room, left, bottom - 1, right, bottom) < right - left { break }
+          rect = Rect { left, top, right, bottom }
+          inside = plan.clues.filter(clue => holds(rect, clue.square))
+          if inside.size > 1 { break }
+          [clue] = inside else continue
+          if clue.area != (right - left) * (bottom - top) or key.has(rect) { continue }
+
+          positions += 1
+          answer = key.first_where(each => holds(each, clue.square)) else panic("it has a table")
+          (small, large) = factors(rect)
+          if (small, large) != factors(answer) { wrong_pairs.add((clue.square, small, large)) }
+        }
+      }
+    }
+  }
+
+  floor = floor_in(plan.room, 0, 0, bounds.right, bounds.bottom)
+  rate = F64(100 * (wrong_pairs.size + positions)) / F64(floor)
+  level = if rate < 40.0 { "easy" } else if rate < 60.0 { "medium" } else { "hard" }
+  Work { factor_pairs: wrong_pairs.size, positions, level }
+}
+
+fn holds(rect: Rect, square: Square) -> Bool {
+  rect.left <= square.x < rect.right and rect.top <= square.y < rect.bottom
+}
+
+fn factors(rect: Rect) -> (Int, Int) {
+  (width, height) = (rect.right - rect.left, rect.bottom - rect.top)
+  (min(width, height), max(width, height))
+}

@@ -1,4 +1,5 @@
-import ./pictures { plan_of }
+import ./by_the_book { Work }
+import ./pictures { plan_of, random_plan }
 
 test "counts the wrong factor pairs and positions that fit on the floor" {
   // Each 4 could be a row or a square, and the first has two squares. A column is too long.
@@ -24,4 +25,21 @@ test "the levels begin at 40 and 60 eliminations for each 100 squares" {
   expect level_at(10) == :easy and level_at(79) == :easy
   expect level_at(80) == :medium and level_at(119) == :medium
   expect level_at(120) == :hard and level_at(5000) == :hard
+}
+
+test "random plans get the grade that the README describes" {
+  var levels = Set<Level>()
+  for seed in 0..400 {
+    (plan, key) = random_plan(seed)
+    graded = of(plan)
+    expect by_the_book.work(plan, key) == Work {
+      factor_pairs: graded.factor_pairs,
+      positions: graded.positions,
+      level: graded.level().name,
+    }
+
+    levels.add(graded.level())
+  }
+
+  expect levels.size == 3
 }

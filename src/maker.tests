@@ -19,6 +19,11 @@ fn expect_every_rule(order: Order, made: Puzzle) {
   expect made.plan.room.pillars().size > 0 and made.plan.room.alcove_count() > 0
   expect pinwheel.find_all(made.plan.room, made.key).size > 0
   expect grade.of(made.plan).level() == order.level
+
+  expect by_the_book.pillars(made.plan.room).size > 0
+  expect by_the_book.alcoves(made.plan.room).size > 0
+  expect by_the_book.pinwheels(made.plan.room, made.key).size > 0
+  expect by_the_book.work(made.plan, made.key).level == order.level.name
 }
 
 test "puzzles for mixed times tables keep every rule" {

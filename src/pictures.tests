@@ -48,3 +48,20 @@ pub fn random_room(seed: Int) -> Room {
     .filter(square => not blocks.any(block => block.covers(square)))
   Room(12, 11, squares.map(square => square.rect()))
 }
+
+// Throws small tables at a small room. Whatever they miss is solid. Returns the tables too.
+pub fn random_plan(seed: Int) -> (Plan, List<Rect>) {
+  var rng = random.new(seed), tables = List<Rect>()
+  for _ in 0..200 {
+    rect = Rect(rng.below(6), rng.below(6), rng.between(1, 3), rng.between(1, 3))
+    is_free = Rect(0, 0, 6, 6).contains(rect) and not tables.any(other => other.overlaps(rect))
+    if is_free and rect.area() > 1 { tables.push(rect) }
+  }
+
+  var clues = List<Clue>()
+  for rect in tables {
+    clues.push(Clue { square: rect.squares()[rng.below(rect.area())], area: rect.area() })
+  }
+
+  (Plan { room: Room(6, 6, tables), clues }, tables)
+}

@@ -1,7 +1,4 @@
-import random
-import ./pictures { plan_of, tables_of }
-import ./plan { Clue }
-import ./room { Room }
+import ./pictures { plan_of, random_plan, tables_of }
 import ./brute_force
 
 test "solves a plan where the numbers crowd each other out" {
@@ -23,27 +20,10 @@ test "leaves both answers of an ambiguous plan" {
   expect both.all(rect => surviving_positions(plan).has(rect))
 }
 
-// Throws small tables at a small room. Whatever they miss is solid.
-fn random_plan(seed: Int) -> Plan {
-  var rng = random.new(seed), tables = List<Rect>()
-  for _ in 0..200 {
-    rect = Rect(rng.below(6), rng.below(6), rng.between(1, 3), rng.between(1, 3))
-    is_free = Rect(0, 0, 6, 6).contains(rect) and not tables.any(other => other.overlaps(rect))
-    if is_free and rect.area() > 1 { tables.push(rect) }
-  }
-
-  var clues = List<Clue>()
-  for rect in tables {
-    clues.push(Clue { square: rect.squares()[rng.below(rect.area())], area: rect.area() })
-  }
-
-  Plan { room: Room(6, 6, tables), clues }
-}
-
 test "agrees with brute force, and solves nearly every plan that has one answer" {
   var unique = 0, solved = 0, ambiguous = 0
   for seed in 0..400 {
-    plan = random_plan(seed)
+    (plan, _) = random_plan(seed)
     answers = brute_force.answers(plan)
     survivors = surviving_positions(plan)
     expect answers.size > 0
