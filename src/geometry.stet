@@ -5,6 +5,8 @@ pub data Square { x: Int, y: Int }
 // The squares from `left` up to but not including `right`, and likewise from `top` to `bottom`.
 pub data Rect { left: Int, top: Int, right: Int, bottom: Int }
 
+pub type Side = north | east | south | west
+
 pub fn Rect.new(left: Int, top: Int, width: Int, height: Int) -> Rect {
   Rect { left, top, right: left + width, bottom: top + height }
 }
@@ -48,6 +50,15 @@ pub fn Rect.hull(self, other: Rect) -> Rect {
 
 // The smallest rectangle that contains them all, or none if there aren't any.
 pub fn hull_of(rects: [Rect]) -> Rect? {
+  claim (result is none) == rects.is_empty()
+  claim if result is some(hull) {
+    (every rect in rects { hull.contains(rect) })
+      and (any rect in rects { rect.left == hull.left })
+      and (any rect in rects { rect.top == hull.top })
+      and (any rect in rects { rect.right == hull.right })
+      and (any rect in rects { rect.bottom == hull.bottom })
+  }
+
   var hull = try rects.first()
   for rect in rects { hull = hull.hull(rect) }
   hull
@@ -59,6 +70,16 @@ pub fn Rect.grown(self, margin: Int) -> Rect {
     top: @top - margin,
     right: @right + margin,
     bottom: @bottom + margin,
+  }
+}
+
+// The row or column of squares that lies just outside one side.
+pub fn Rect.beside(self, side: Side) -> Rect {
+  match side {
+    :north => Rect { ..self, top: @top - 1, bottom: @top }
+    :east => Rect { ..self, left: @right, right: @right + 1 }
+    :south => Rect { ..self, top: @bottom, bottom: @bottom + 1 }
+    :west => Rect { ..self, left: @left - 1, right: @left }
   }
 }
 

@@ -16,7 +16,7 @@ fn expect_every_rule(order: Order, made: Puzzle) {
   }
 
   expect made.plan.room.bounds() == Rect(0, 0, order.width, order.height)
-  expect made.plan.room.pillars().size > 0 and made.plan.room.alcove_count() > 0
+  expect made.plan.room.pillars().size > 0 and made.plan.room.alcoves().size > 0
   expect pinwheel.find_all(made.plan.room, made.key).size > 0
   expect grade.of(made.plan).level() == order.level
 

@@ -1,9 +1,8 @@
 // Four tables that chase each other around a hub, so that no straight cut separates them.
-import ./geometry { Rect, Square }
+import ./geometry { Rect, Side, Square }
 import ./room { Room }
 
 pub type Turn = clockwise | counterclockwise
-pub type Side = north | east | south | west
 
 // The hub is a pillar or a fifth table. There's a blade on each of its sides.
 pub data Pinwheel { hub: Rect, turn: Turn, blades: [Rect; 4] }

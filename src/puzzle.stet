@@ -60,7 +60,7 @@ pub fn Puzzle.checked(plan: Plan, key: List<Rect>, lesson: Lesson) -> Puzzle? {
 pub fn Puzzle.census(self) -> Text {
   tables = @key.size.with_noun("table", "tables")
   pillars = @plan.room.pillars().size.with_noun("pillar", "pillars")
-  alcoves = @plan.room.alcove_count().with_noun("alcove", "alcoves")
+  alcoves = @plan.room.alcoves().size.with_noun("alcove", "alcoves")
   pinwheels = pinwheel.find_all(@plan.room, @key).size.with_noun("pinwheel", "pinwheels")
   "{tables}, {pillars}, {alcoves} and {pinwheels}"
 }

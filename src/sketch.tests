@@ -16,5 +16,5 @@ test "every sketch is a hall with the pillars and alcoves that were drawn" (
   room = Room(width, height, squares.map(square => square.rect()))
   expect room.is_hall()
   expect room.pillars() == sketch.pillars
-  expect room.alcove_count() == sketch.alcoves.size
+  expect room.alcoves().size == sketch.alcoves.size
 }

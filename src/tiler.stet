@@ -4,10 +4,10 @@
 // A lesson such as the 7 times table alone can rarely fill a given outline, so the tiler may leave
 // gaps, and the room is then built around the tables.
 import random { Rng }
-import ./geometry { Rect, Square }
+import ./geometry { Rect, Side, Square }
 import ./layout { Layout }
 import ./lesson { Lesson }
-import ./pinwheel { Pinwheel, Side, Turn }
+import ./pinwheel { Pinwheel, Turn }
 import ./sketch { Sketch }
 
 const trials_per_square = 60
