@@ -1,11 +1,46 @@
 // Four tables that chase each other around a hub, so that no straight cut separates them.
 import ./geometry { Rect, Side, Square }
-import ./room { Room }
+import ./room { Room, is_pillar }
 
 pub type Turn = clockwise | counterclockwise
 
 // The hub is a pillar or a fifth table. There's a blade on each of its sides.
 pub data Pinwheel { hub: Rect, turn: Turn, blades: [Rect; 4] }
+
+// Four tables around a pillar or a fifth table.
+pub spec fn is_pinwheel(room: Room, tables: [Rect], pinwheel: Pinwheel) -> Bool {
+  (is_pillar(room, pinwheel.hub) or tables.has(pinwheel.hub))
+    and (every blade in pinwheel.blades { tables.has(blade) })
+    and interlocks(pinwheel)
+}
+
+// Each blade lies against its side of the hub, starts level with a corner and runs past the next.
+spec fn interlocks(pinwheel: Pinwheel) -> Bool {
+  hub = pinwheel.hub
+  [north, east, south, west] = pinwheel.blades
+  is_against = north.bottom == hub.top
+    and east.left == hub.right
+    and south.top == hub.bottom
+    and west.right == hub.left
+  is_against and match pinwheel.turn {
+    :clockwise => north.left == hub.left
+      and north.right > hub.right
+      and east.top == hub.top
+      and east.bottom > hub.bottom
+      and south.right == hub.right
+      and south.left < hub.left
+      and west.bottom == hub.bottom
+      and west.top < hub.top
+    :counterclockwise => north.right == hub.right
+      and north.left < hub.left
+      and east.bottom == hub.bottom
+      and east.top < hub.top
+      and south.left == hub.left
+      and south.right > hub.right
+      and west.top == hub.top
+      and west.bottom > hub.bottom
+  }
+}
 
 // Where a blade of this size lies: against one side of the hub, and starting level with a corner.
 pub fn blade_at(hub: Rect, turn: Turn, side: Side, width: Int, height: Int) -> Rect {
@@ -29,6 +64,8 @@ pub fn runs_past(blade: Rect, hub: Rect, side: Side) -> Bool {
 }
 
 pub fn around(hub: Rect, turn: Turn, table_at: fn(Square) -> Rect?) -> Pinwheel? {
+  claim if result is some(pinwheel) { pinwheel.hub == hub and interlocks(pinwheel) }
+
   var blades = [hub; 4]
   for side in Side.all {
     touching = blade_at(hub, turn, side, 1, 1)
@@ -41,6 +78,16 @@ pub fn around(hub: Rect, turn: Turn, table_at: fn(Square) -> Rect?) -> Pinwheel?
   Pinwheel { hub, turn, blades }
 }
 
+fn among(tables: [Rect], hub: Rect, turn: Turn) -> Pinwheel? {
+  claim if result is some(pinwheel) {
+    pinwheel.hub == hub
+      and interlocks(pinwheel)
+      and every blade in pinwheel.blades { tables.has(blade) }
+  }
+
+  around(hub, turn, square => tables.first_where(rect => rect.covers(square)))
+}
+
 // How many squares it would take to make the whole pinwheel a rectangle.
 pub fn Pinwheel.raggedness(self) -> Int {
   outline = @blades[0].hull(@blades[1]).hull(@blades[2]).hull(@blades[3])
@@ -50,17 +97,23 @@ pub fn Pinwheel.raggedness(self) -> Int {
 // The pinwheels in a tiled room, neatest first. One that shares a table with a neater one is left
 // out, so that each can be shown clearly.
 pub fn find_all(room: Room, tables: [Rect]) -> List<Pinwheel> {
+  claim every pinwheel in result { is_pinwheel(room, tables, pinwheel) }
+
   var found = List<Pinwheel>()
   for hub in room.pillars() + tables {
+    invariant every pinwheel in found { is_pinwheel(room, tables, pinwheel) }
+
     for turn in Turn.all {
-      pinwheel =
-        around(hub, turn, square => tables.first_where(rect => rect.covers(square))) else continue
-      found.push(pinwheel)
+      invariant every pinwheel in found { is_pinwheel(room, tables, pinwheel) }
+
+      if among(tables, hub, turn) is some(pinwheel) { found.push(pinwheel) }
     }
   }
 
   var apart = List<Pinwheel>(), used = Set<Rect>()
   for pinwheel in found.sorted_by(each => each.raggedness()) {
+    invariant every kept in apart { is_pinwheel(room, tables, kept) }
+
     if used.has(pinwheel.hub) or pinwheel.blades.any(blade => used.has(blade)) { continue }
     used.add(pinwheel.hub)
     used.extend(pinwheel.blades)
