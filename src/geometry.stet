@@ -91,9 +91,17 @@ pub fn Rect.squares(self) -> List<Square> {
     if @covers(square) { result.has(square) }
   }
 
+  claim result.all_distinct(square => square)
+
   var squares = List<Square>()
   for y in @top..@bottom {
-    for x in @left..@right { squares.push(Square { x, y }) }
+    invariant every done in squares { done.y < y }
+
+    for x in @left..@right {
+      invariant every done in squares { done.y < y or (done.y == y and done.x < x) }
+
+      squares.push(Square { x, y })
+    }
   }
 
   squares

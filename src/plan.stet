@@ -47,7 +47,7 @@ pub fn Plan.is_divided_by(self, tables: [Rect]) -> Bool {
     and @room.floor_squares().all(square => tables.count(rect => rect.covers(square)) == 1)
 }
 
-spec fn is_position(plan: Plan, clue: Clue, rect: Rect) -> Bool {
+pub spec fn is_position(plan: Plan, clue: Clue, rect: Rect) -> Bool {
   claim if result {
     rect.right - rect.left <= plan.room.bounds().right
       and clue.area % (rect.right - rect.left) == 0
@@ -76,13 +76,20 @@ pub fn Plan.positions_for(self, clue: Clue) -> List<Rect> {
     if is_position(self, clue, rect) { result.has(rect) }
   }
 
+  claim result.all_distinct(rect => rect)
+
   Square { x, y } = clue.square
   var found = List<Rect>()
   for width in 1..@room.bounds().right + 1 {
+    invariant every rect in found { rect.right - rect.left < width }
+
     if clue.area % width != 0 { continue }
     height = clue.area / width
     for top in y + 1 - height..y + 1 {
+      invariant every rect in found { comes_before(rect, width, top, x + 1 - width) }
+
       for left in x + 1 - width..x + 1 {
+        invariant every rect in found { comes_before(rect, width, top, left) }
         invariant every rect: Rect {
           if is_position(self, clue, rect) and comes_before(rect, width, top, left) {
             found.has(rect)

@@ -43,6 +43,7 @@ fn Room.is_all_solid(self, rect: Rect) -> Bool {
 
 pub fn Room.floor_squares(self) -> List<Square> {
   claim every square: Square { result.has(square) == @is_floor(square) }
+  claim result.all_distinct(square => square)
 
   @bounds().squares().filter(square => @is_floor(square))
 }
