@@ -1,11 +1,12 @@
 // Makes a puzzle to order: draws a hall, tiles it and numbers it, until everything holds.
 import random
+import ./geometry { Rect }
 import ./grade { Level }
 import ./lesson { Lesson }
 import ./numbering
-import ./pinwheel
+import ./pinwheel { has_pinwheel }
 import ./puzzle { Puzzle }
-import ./room { Room }
+import ./room { Room, has_alcove, has_pillar }
 import ./sketch
 import ./tiler
 
@@ -39,7 +40,17 @@ pub fn usual_side(lesson: Lesson) -> Side {
 fn middling(lesson: Lesson) -> Int { lesson.times_tables.sum() / lesson.times_tables.size }
 
 pub fn make(order: Order) -> Puzzle {
-  claim if succeeds { result.lesson == order.lesson }
+  claim if succeeds {
+    result.lesson == order.lesson
+      and grade.of(result.plan).level() == order.level
+      and result.plan.room.bounds() == Rect(0, 0, order.width, order.height)
+  }
+
+  claim if succeeds {
+    has_pillar(result.plan.room)
+      and has_alcove(result.plan.room)
+      and has_pinwheel(result.plan.room, result.key)
+  }
 
   var rng = random.new(order.seed), numberings = 0
   for failures in 0..max_sketches {

@@ -12,6 +12,10 @@ const repair_moves_per_table = 6
 // Returns a plan that the solver can finish, with a clue for each table in order. Returns none if
 // moving the numbers wasn't enough, and the room has to be retiled.
 pub fn number(room: Room, tables: [Rect], level: Level, edit rng: Rng) -> Plan? {
+  claim if result is some(plan) {
+    identical(plan.room, room) and grade.of(plan).level() == level
+  }
+
   var plan = Plan { room, clues: [] }
   for rect in tables { plan.clues.push(random_clue(rect, edit rng)) }
 
@@ -62,6 +66,9 @@ fn could_reach(clue: Clue, square: Square) -> Bool {
 
 // Moves the numbers that the solver is left unsure of, without leaving the level.
 fn remove_ambiguity(edit plan: Plan, tables: [Rect], level: Level, edit rng: Rng) -> Bool {
+  proved require grade.of(plan).level() == level
+  claim grade.of(plan).level() == level and identical(plan.room, old plan.room)
+
   var doubtful = doubtful_clues(plan)
   for _ in 0..tables.size * repair_moves_per_table {
     index = rng.choice(doubtful) else break

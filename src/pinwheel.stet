@@ -7,8 +7,12 @@ pub type Turn = clockwise | counterclockwise
 // The hub is a pillar or a fifth table. There's a blade on each of its sides.
 pub data Pinwheel { hub: Rect, turn: Turn, blades: [Rect; 4] }
 
+pub spec fn has_pinwheel(room: Room, tables: [Rect]) -> Bool {
+  any pinwheel: Pinwheel { is_pinwheel(room, tables, pinwheel) }
+}
+
 // Four tables around a pillar or a fifth table.
-pub spec fn is_pinwheel(room: Room, tables: [Rect], pinwheel: Pinwheel) -> Bool {
+spec fn is_pinwheel(room: Room, tables: [Rect], pinwheel: Pinwheel) -> Bool {
   (is_pillar(room, pinwheel.hub) or tables.has(pinwheel.hub))
     and (every blade in pinwheel.blades { tables.has(blade) })
     and interlocks(pinwheel)
@@ -98,6 +102,7 @@ pub fn Pinwheel.raggedness(self) -> Int {
 // out, so that each can be shown clearly.
 pub fn find_all(room: Room, tables: [Rect]) -> List<Pinwheel> {
   claim every pinwheel in result { is_pinwheel(room, tables, pinwheel) }
+  claim result.is_empty() or has_pinwheel(room, tables)
 
   var found = List<Pinwheel>()
   for hub in room.pillars() + tables {

@@ -73,6 +73,10 @@ pub spec fn is_pillar(room: Room, block: Rect) -> Bool {
     }
 }
 
+pub spec fn has_pillar(room: Room) -> Bool {
+  any block: Rect { is_pillar(room, block) }
+}
+
 // The solid parts that aren't joined to the outer wall.
 fn Room.islands(self) -> List<List<Square>> {
   var solids = regions(@bounds().grown(1), square => not @is_floor(square))
@@ -97,7 +101,7 @@ pub fn Room.pillars(self) -> List<Rect> {
 
 // An alcove is a recess with wall on three sides. It opens onto floor that's wider at both ends,
 // and is at most half as wide as the room.
-pub spec fn is_alcove(room: Room, recess: Rect) -> Bool {
+spec fn is_alcove(room: Room, recess: Rect) -> Bool {
   Rect { left, top, right, bottom } = recess
   north = is_wall(room, left, top - 1, right, top)
   south = is_wall(room, left, bottom, right, bottom + 1)
@@ -112,6 +116,10 @@ pub spec fn is_alcove(room: Room, recess: Rect) -> Bool {
     and is_open(room, left, top, right, bottom)
     and ((west and east and (opens_north or opens_south) and spans_across(room, 2 * (right - left)))
       or (north and south and (opens_west or opens_east) and spans_down(room, 2 * (bottom - top))))
+}
+
+pub spec fn has_alcove(room: Room) -> Bool {
+  any recess: Rect { is_alcove(room, recess) }
 }
 
 spec fn is_wall(room: Room, left: Int, top: Int, right: Int, bottom: Int) -> Bool {
@@ -198,9 +206,7 @@ fn Room.has_alcove_at(self, recess: Rect, opening: Side, extent: Rect) -> Bool {
 // Whether it looks like a banquet hall: one room with a pillar and an alcove, and without odd
 // holes, slits in the wall or corners that only just touch.
 pub fn Room.is_hall(self) -> Bool {
-  claim if result {
-    (any block: Rect { is_pillar(self, block) }) and (any recess: Rect { is_alcove(self, recess) })
-  }
+  claim if result { has_pillar(self) and has_alcove(self) }
 
   pillars = @pillars()
   pillars.size > 0
