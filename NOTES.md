@@ -32,4 +32,5 @@
 - A side is at most 40 squares so that the sheet can be read, and so a times table is at most 40.
 - A label names the times table first, as in 7 × 4, and adds "= 28" where there's space.
 - The key gives the options that make the puzzle again. The worksheet gives only the hall's number.
-- The key is saved first. Sheets with the same hall number in that folder are replaced.
+- Sheets with the same hall number in that folder are replaced. A run that fails may leave a key
+  alone, but never a worksheet beside another puzzle's key. Runs take turns to save in a folder.

@@ -22,9 +22,13 @@ fn advice(order: Order, reason: GaveUp) -> Text {
 fn save_sheets(folder: Path, order: Order, made: Puzzle) {
   io.make_folders(folder)
 
-  // The key goes first, so that a failure never leaves a new worksheet without its key.
+  // Another puzzle may have the same hall number. So runs take turns, an old worksheet is removed
+  // before its key is replaced, and the new worksheet comes last.
+  _lock = io.lock("{folder}/")
+  worksheet_name = "hall-{order.seed}-worksheet.svg"
+  io.remove("{folder}/{worksheet_name}")
   save_sheet(folder, "hall-{order.seed}-key.svg", key.draw(order, made))
-  save_sheet(folder, "hall-{order.seed}-worksheet.svg", worksheet.draw(order, made.plan))
+  save_sheet(folder, worksheet_name, worksheet.draw(order, made.plan))
 }
 
 fn save_sheet(folder: Path, name: Str, svg: Str) {

@@ -1,5 +1,6 @@
 // These tests run the real main on a simulated machine.
-import server/scenarios { CommandResult, read_file, run_command, write_file }
+import tasks
+import server/scenarios { CommandResult, check_concurrent, read_file, run_command, write_file }
 import ./brute_force
 import ./read_back
 
@@ -89,4 +90,41 @@ test "the key's options make the same puzzle again, and aren't on the worksheet"
     expect (sheet("worksheet"), sheet("key")) == first
     expect not sheet("worksheet").contains("--seed")
   })
+}
+
+// Two quick puzzles that have the same hall number.
+const rival_commands: List<Text> = [
+  "-t 2 -s 6x6 -l easy --seed 4",
+  "-t 2,3 -s 6x7 -l easy --seed 4",
+]
+
+fn expect_any_worksheet_to_have_its_key() {
+  worksheet_svg = read_file("hall-4-worksheet.svg") else return
+  (handed_out, solved) = (read_back.plan_in(worksheet_svg), read_back.plan_in(sheet("key")))
+  expect handed_out.room == solved.room and Set.of(handed_out.clues) == Set.of(solved.clues)
+}
+
+test "whatever fails, a worksheet is never left beside another puzzle's key" with scenarios {
+  set_time_limit(120s)
+  with_tool(() => {
+    expect run_command(rival_commands[0]).exit_code == 0
+    exit_code = simulate(() => run_command(rival_commands[1]).exit_code)
+    expect_any_worksheet_to_have_its_key()
+    if exit_code == 0 { expect sheet("worksheet").contains("Times tables 2, 3") }
+  })
+}
+
+test "two runs at once leave a worksheet and a key that match" with scenarios {
+  set_time_limit(120s)
+  with_tool(() => {
+    exit_codes =
+      simulate(only: [], () => tasks.map_index(2, at => run_command(rival_commands[at]).exit_code))
+    expect exit_codes == [0, 0] and read_file("hall-4-worksheet.svg") is not none
+    expect_any_worksheet_to_have_its_key()
+  })
+}
+
+test "a run that's paused at any point doesn't mix its sheets with another's" with scenarios {
+  set_time_limit(120s)
+  with_tool(() => check_concurrent(rival_commands[0], rival_commands[1]))
 }
