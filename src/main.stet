@@ -11,6 +11,24 @@ import ./worksheet
 
 const random_seeds = 1_000_000  // short enough to copy from a printed sheet
 
+// Both sheets are drawn from the one puzzle that was made for the order, and nothing else is saved.
+claim before maker.make(_) { not maker.make called }
+
+claim before key.draw(order, made) {
+  last maker.make(order) returned puzzle and identical(puzzle, made)
+}
+
+claim before worksheet.draw(order, plan) {
+  last maker.make(order) returned puzzle and identical(puzzle.plan, plan)
+}
+
+claim before io.save(_, svg, _) {
+  (last key.draw returned drawn and drawn.bytes == svg)
+    or (last worksheet.draw returned drawn and drawn.bytes == svg)
+}
+
+claim never uses files except [io.make_folders, io.lock, io.remove, io.save]
+
 fn advice(order: Order, reason: GaveUp) -> Text {
   size = "{order.width}x{order.height}"
   match reason {
