@@ -2,6 +2,8 @@
 import tasks
 import server/scenarios { CommandResult, check_concurrent, read_file, run_command, write_file }
 import ./brute_force
+import ./by_the_book
+import ./geometry { Rect }
 import ./read_back
 
 fn with_tool(scene: fn()) { scenarios.run(main, autostart: false, scene) }
@@ -73,7 +75,7 @@ test "the key is the worksheet's only answer, labeled from the chosen times tabl
     for rect in tables {
       label = labels.first_where(text => rect.covers(read_back.square_of(text)))
         else panic("it's labeled")
-      numbers = read_back.content(label).words().filter_map(word => word.to_int())
+      numbers = numbers_in(read_back.content(label))
       expect [3, 4, 7].has(numbers[0]) and numbers[1] <= 6
       expect numbers[..2].sorted() == [rect.width(), rect.height()].sorted()
       expect numbers[2..].all(product => product == rect.area())
@@ -91,6 +93,58 @@ test "the key's options make the same puzzle again, and aren't on the worksheet"
     expect not sheet("worksheet").contains("--seed")
   })
 }
+
+type Length = Int where 8 <= it <= 12
+
+test "the saved sheets keep every rule, by the book" (
+  width: Length,
+  height: Length,
+  level: grade.Level,
+  seed: Int,
+) with scenarios {
+  set_time_limit(120s)
+  with_tool(() => {
+    run = run_command("-t 2-4 --up-to 6 -s {width}x{height} -l {level.name} --seed {seed}")
+    expect run.exit_code == 0
+    handout = read_file("hall-{seed}-worksheet.svg") else panic("it was saved")
+    answer_key = read_file("hall-{seed}-key.svg") else panic("it was saved")
+    plan = read_back.plan_in(handout)
+    [tables] = brute_force.answers(plan) else panic("there's one answer")
+    expect tables.all(rect => Rect(0, 0, width, height).contains(rect) and rect.area() > 1)
+
+    pillars = by_the_book.pillars(plan.room)
+    alcoves = by_the_book.alcoves(plan.room)
+    work = by_the_book.work(plan, tables)
+    expect pillars.size > 0 and alcoves.size > 0 and work.level == level.name
+
+    // A pinwheel is picked out if all its blades are warm.
+    cloths = read_back.elements(answer_key, "table")
+    expect Set.of(cloths.map(cloth => read_back.rect_of(cloth))) == Set.of(tables)
+    blades = cloths
+      .filter(cloth => read_back.hue(cloth) is :red | :orange)
+      .map(cloth => read_back.rect_of(cloth))
+    wheels = by_the_book.pinwheels(plan.room, tables)
+      .filter(wheel => wheel.blades.all(blade => blades.has(blade)))
+    expect blades.size >= 4 and blades.all(blade => wheels.any(wheel => wheel.blades.has(blade)))
+
+    notes = read_back.wording(answer_key)
+    expect numbers_in(notes[3]) == [tables.size, pillars.size, alcoves.size, blades.size / 4]
+    expect numbers_in(notes[4]) == [work.factor_pairs, work.positions]
+    expect notes[4].starts_with("It's {level.name},")
+
+    for svg in [handout, answer_key] {
+      expect Set.of(read_back.walls_in(svg)) == Set.of(by_the_book.walls(plan.room))
+      expect tables.all(
+        rect => Rect { left: 150, top: 880, right: 1950, bottom: 2720 }.contains(
+          read_back.on_page(svg, rect)
+        )
+      )
+      expect read_back.wording(svg).last() is some(footer) and footer.starts_with("Hall {seed} · ")
+    }
+  })
+}
+
+fn numbers_in(text: Str) -> List<Int> { text.words().filter_map(word => word.to_int()) }
 
 // Two quick puzzles that have the same hall number.
 const rival_commands: List<Text> = [
