@@ -76,6 +76,7 @@ fn lettering(fitted: label.Label) -> Html {
 }
 
 fn teachers_notes(order: Order, made: Puzzle) -> Html {
+  again = "To make it again: {order.command()}"
   """
     <text x="1050" y="500" font-size="60" font-weight="bold" letter-spacing="6" text-anchor="middle">ANSWER KEY</text>
     <g font-size="38">
@@ -83,7 +84,7 @@ fn teachers_notes(order: Order, made: Puzzle) -> Html {
     <text x="195" y="610" font-weight="bold">This hall has {made.census()}.</text>
     <text x="195" y="666">It's {grade.of(made.plan).describe()}.</text>
     <text x="195" y="722">Red and orange tables interlock in a pinwheel, around a pillar or a yellow table.</text>
-    <text x="195" y="778" font-size="28">To make it again: {order.command()}</text>
+    <text x="195" y="778" font-size="{min(28, 3400 / again.size)}">{again}</text>
     </g>
     """
 }

@@ -1,3 +1,4 @@
+import ./lesson { Lesson }
 import ./read_back
 import ./sample
 
@@ -37,4 +38,15 @@ test "plain tables that touch have different colors, even once each color has be
       if (stripes[other].left - rect.left).abs() == 1 { expect colors[other] != colors[index] }
     }
   }
+}
+
+test "the longest options stay on the paper" {
+  times_tables = List.filled_by(40, at => at + 1).filter(number => number % 3 != 0)
+  lesson = Lesson { times_tables, up_to: Int.max_value() }
+  svg = draw(Order { ..sample.order(Int.min_value()), lesson }, sample.made())
+  line = svg.lines().first_where(each => each.contains("To make it again")) else panic("it's there")
+
+  // A digit is 0.56 of the font's size in width, and the other characters are narrower on average.
+  width = read_back.content(line).size * read_back.attribute(line, "font-size") * 56 / 100
+  expect read_back.attribute(line, "x") + width <= 2100
 }
