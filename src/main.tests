@@ -182,3 +182,16 @@ test "a run that's paused at any point doesn't mix its sheets with another's" wi
   set_time_limit(120s)
   with_tool(() => check_concurrent(rival_commands[0], rival_commands[1]))
 }
+
+const approved_worksheet: [u8] = embed "golden/hall-4-worksheet.svg"
+const approved_key: [u8] = embed "golden/hall-4-key.svg"
+
+// Reading a sheet back can't tell what's too faint, or is hidden by something drawn later. If the
+// sheets are meant to change, run this command with `-o src/golden`, and look at them in a browser.
+test "the sheets are the ones that were checked by eye" with scenarios {
+  with_tool(() => {
+    expect run_command("-t 2,3,7 -s 14x14 --seed 4").exit_code == 0
+    expect sheet("worksheet") == approved_worksheet.utf8()
+    expect sheet("key") == approved_key.utf8()
+  })
+}
