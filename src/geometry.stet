@@ -97,11 +97,7 @@ pub fn Rect.squares(self) -> List<Square> {
   for y in @top..@bottom {
     invariant every done in squares { done.y < y }
 
-    for x in @left..@right {
-      invariant every done in squares { done.y < y or (done.y == y and done.x < x) }
-
-      squares.push(Square { x, y })
-    }
+    for x in @left..@right { squares.push(Square { x, y }) }
   }
 
   squares

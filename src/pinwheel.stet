@@ -109,16 +109,12 @@ pub fn find_all(room: Room, tables: [Rect]) -> List<Pinwheel> {
     invariant every pinwheel in found { is_pinwheel(room, tables, pinwheel) }
 
     for turn in Turn.all {
-      invariant every pinwheel in found { is_pinwheel(room, tables, pinwheel) }
-
       if among(tables, hub, turn) is some(pinwheel) { found.push(pinwheel) }
     }
   }
 
   var apart = List<Pinwheel>(), used = Set<Rect>()
   for pinwheel in found.sorted_by(each => each.raggedness()) {
-    invariant every kept in apart { is_pinwheel(room, tables, kept) }
-
     if used.has(pinwheel.hub) or pinwheel.blades.any(blade => used.has(blade)) { continue }
     used.add(pinwheel.hub)
     used.extend(pinwheel.blades)

@@ -81,13 +81,9 @@ pub fn Plan.positions_for(self, clue: Clue) -> List<Rect> {
   Square { x, y } = clue.square
   var found = List<Rect>()
   for width in 1..@room.bounds().right + 1 {
-    invariant every rect in found { rect.right - rect.left < width }
-
     if clue.area % width != 0 { continue }
     height = clue.area / width
     for top in y + 1 - height..y + 1 {
-      invariant every rect in found { comes_before(rect, width, top, x + 1 - width) }
-
       for left in x + 1 - width..x + 1 {
         invariant every rect in found { comes_before(rect, width, top, left) }
         invariant every rect: Rect {
