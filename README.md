@@ -36,19 +36,31 @@ eliminate, a medium one fewer than 60, and a hard one 60 or more. The key prints
 ## How it works
 src/maker.stet sketches a hall, sets out pinwheels and tiles around them, and then moves the numbers
 until the level is right and the solver is left with one answer. If that fails, it starts again with
-a new tiling. src/plan.stet defines an answer, and src/puzzle.stet has the final check.
+a new tiling. src/plan.stet defines an answer, and src/puzzle.stet checks the key against it.
 
 ## What's proved and what's tested
-Every puzzle goes through that check before it's drawn. **It's proved that in any puzzle that
-passes:**
+The search isn't proved. What it finds is checked on every run, and the run tries again or stops if
+a check fails. **It's proved that in any puzzle that passes those checks:**
 - The key covers each floor square exactly once, and never a pillar or a wall.
 - Each table holds exactly one number, which is its area.
 - There's no other answer, even with shapes from outside the chosen times tables.
 - Each table has a chosen times table as one side, and no more than `--up-to` as the other.
+- The room fits within `--size`, and has a pillar, an alcove and a pinwheel, as NOTES.md describes
+  them.
+- The puzzle has the level that was asked for, with its factor pairs and positions counted as above.
 
-**Checked on every run,** by code that's only tested: the room has a pillar, an alcove and a
-pinwheel, and the puzzle has the level that was asked for.
+**Two things are proved about the sheets, and both stop short of the SVG text:**
+- A run makes one puzzle, and saves only what was drawn from it. The worksheet is drawn from the
+  floor and the numbers, without the key. That the drawings are faithful is only tested.
+- The place that's worked out for a floor of up to 40 by 40 is on the paper, between the panel and
+  the footer, with squares of at least 4.5 mm. That the sheets put it there is only tested.
 
-**Only tested:** that the search finds a puzzle, that the options are read correctly, and that the
-sheets show the puzzle and its labels faithfully. The tests read the saved worksheet back, solve it
-by brute force, and compare the answer with the saved key.
+**Only tested:**
+- That the search finds a puzzle, and that the options are read correctly.
+- That no pillar, alcove or pinwheel is missed from the key's counts, or counted twice. These and
+  the grade are compared with slow models of the rules' words, in src/by_the_book.tests.
+- What's on the sheets: the floor, walls, pillars, numbers, labels, colors, wording and hall number.
+  The tests read a saved worksheet back, solve it by brute force, and compare it with the saved key.
+  One pair of sheets, in src/golden, was checked by eye and has to come out the same. No test
+  renders a sheet, so the widths of text are estimates.
+- That a failed save, a crash or a second run never leaves a worksheet beside another puzzle's key.
