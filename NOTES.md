@@ -27,6 +27,8 @@
 - A pillar is at most 2 by 2, with floor all around it.
 - Where the times tables can't fill a symmetrical hall, the walls and pillars follow the tables, so
   the room may be lopsided or smaller than `--size`.
+- If a room that's larger than usual keeps failing, smaller ones are tried, down to the usual number
+  of squares. So `-t 7 -s 40x40` may give a room of about 30 by 30.
 - A puzzle can be solved by elimination alone. One that needs a guess is treated as ambiguous.
 - No table is a single square, even in the 1 times table.
 - The tiler favors using every chosen times table, but one may be missing.

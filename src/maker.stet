@@ -18,6 +18,12 @@ pub const max_side = 40
 const max_sketches = 300
 const max_numberings = 25
 
+// An oversized room starts to shrink once the failed sketches add up to this many squares, and then
+// loses a row and a column for each `squares_per_shrink` more. Squares stand in for time, so that a
+// seed makes the same puzzle on any machine.
+const squares_before_shrinking = 12_000
+const squares_per_shrink = 1_500
+
 pub type Side = Int where min_side <= it <= max_side
 
 // The room, with its alcoves, fits within `width` by `height` squares.
@@ -39,6 +45,25 @@ pub fn usual_side(lesson: Lesson) -> Side {
 
 fn middling(lesson: Lesson) -> Int { lesson.times_tables.sum() / lesson.times_tables.size }
 
+// Whether a room has more squares than the lesson needs. The more it has, the harder it is to fill
+// and to keep easy.
+fn is_oversized(lesson: Lesson, width: Int, height: Int) -> Bool {
+  width * height > usual_side(lesson) * usual_side(lesson)
+}
+
+// The width and height of the next sketch, when the failed ones add up to `squares_tried`.
+fn size_to_try(order: Order, squares_tried: Int) -> (Int, Int) {
+  usual = usual_side(order.lesson)
+  var width: Int = order.width, height: Int = order.height
+  for _ in 0..(squares_tried - squares_before_shrinking) / squares_per_shrink {
+    if not is_oversized(order.lesson, width, height) { break }
+    if width > usual { width -= 1 }
+    if height > usual { height -= 1 }
+  }
+
+  (width, height)
+}
+
 pub fn make(order: Order) -> Puzzle {
   claim if succeeds {
     result.lesson == order.lesson
@@ -52,11 +77,14 @@ pub fn make(order: Order) -> Puzzle {
       and has_pinwheel(result.plan.room, result.key)
   }
 
-  var rng = random.new(order.seed), numberings = 0
+  var rng = random.new(order.seed), numberings = 0, squares_tried = 0, reason = GaveUp.cannot_tile
   for failures in 0..max_sketches {
+    (width, height) = size_to_try(order, squares_tried)
+    squares_tried += width * height
+
     // A coarser sketch has fewer pillars, and is likelier to be filled.
     grain = middling(order.lesson) + rng.between(0, min(failures / 3, max_side / 3))
-    drawn = sketch.draw(order.width, order.height, grain, edit rng)
+    drawn = sketch.draw(width, height, grain, edit rng)
     tables = tiler.tile(drawn, order.lesson, edit rng) else continue
     room = Room(order.width, order.height, tables)
     if not room.is_hall() or pinwheel.find_all(room, tables).is_empty() { continue }
@@ -65,9 +93,11 @@ pub fn make(order: Order) -> Puzzle {
       return Puzzle.checked(plan, tables, order.lesson) else panic("a numbered plan has one answer")
     }
 
-    numberings += 1
+    // A smaller room may still reach the level, so an oversized one doesn't use up a try.
+    reason = :cannot_reach_level
+    if not is_oversized(order.lesson, width, height) { numberings += 1 }
     if numberings == max_numberings { break }
   }
 
-  fail if numberings == 0 { GaveUp.cannot_tile } else { GaveUp.cannot_reach_level }
+  fail reason
 }

@@ -69,6 +69,26 @@ test "a room that's narrower than its order still has an alcove" {
   expect by_the_book.alcoves(make(order).plan.room).size > 0
 }
 
+type TimesTable = Int where 1 <= it <= max_side
+
+test "an oversized room is tried as ordered, and is soon cut down to the usual number of squares" (
+  times_table: TimesTable,
+  width: Side,
+  height: Side,
+) {
+  usual = usual_order([times_table], :easy, 1)
+  order = Order { ..usual, width, height }
+  expect size_to_try(order, 10_000) == (width, height)
+
+  (last_width, last_height) = size_to_try(order, 55_000)
+  expect min(width, usual.width) <= last_width <= width
+  expect min(height, usual.height) <= last_height <= height
+  expect last_width * last_height <= usual.width * usual.height
+  if width * height <= usual.width * usual.height {
+    expect (last_width, last_height) == (width, height)
+  }
+}
+
 test "a seed repeats its puzzle, and another seed doesn't" {
   first = make(usual_order([2, 3], :medium, 5))
   expect make(usual_order([2, 3], :medium, 5)).plan.clues == first.plan.clues
