@@ -28,3 +28,7 @@ seed=$(sed -n 's/^Hall \([0-9]*\):.*/\1/p' summary)
 code=0
 "$PROGRAM" --tables 12 --size 8x8 --out nothing 2> message || code=$?
 [ "$code" = 1 ] && [ ! -e nothing ] || fail "an impossible room should exit with 1, and save nothing"
+
+# The reader has gone before anything is printed, as it may have with `| head -1`.
+{ sleep 1; "$PROGRAM" --seed 1 --out piped; } | true
+[ -s piped/hall-1-worksheet.svg ] && [ -s piped/hall-1-key.svg ] || fail "a closed pipe lost a sheet"
