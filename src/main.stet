@@ -27,6 +27,11 @@ claim before io.save(_, svg, _) {
     or (last worksheet.draw returned drawn and drawn.bytes == svg)
 }
 
+// Printing ends the program if its reader has gone, so every change to the folder comes first.
+claim before io.remove(_, _) { not Console.print called }
+claim before io.save(_, _, _) { not Console.print called }
+
+claim never uses Stdout except [Console.print, cli.read, cli.report]
 claim never uses files except [io.make_folders, io.lock, io.remove, io.save]
 
 fn advice(order: Order, reason: GaveUp) -> Text {
