@@ -42,22 +42,18 @@ fn advice(order: Order, reason: GaveUp) -> Text {
   }
 }
 
+fn key_name(order: Order) -> Text { "hall-{order.seed}-key.svg" }
+fn worksheet_name(order: Order) -> Text { "hall-{order.seed}-worksheet.svg" }
+
 fn save_sheets(folder: Path, order: Order, made: Puzzle) {
   io.make_folders(folder)
 
   // Another puzzle may have the same hall number. So runs take turns, an old worksheet is removed
   // before its key is replaced, and the new worksheet comes last.
   _lock = io.lock("{folder}/")
-  worksheet_name = "hall-{order.seed}-worksheet.svg"
-  io.remove("{folder}/{worksheet_name}")
-  save_sheet(folder, "hall-{order.seed}-key.svg", key.draw(order, made))
-  save_sheet(folder, worksheet_name, worksheet.draw(order, made.plan))
-}
-
-fn save_sheet(folder: Path, name: Str, svg: Str) {
-  path: Path = "{folder}/{name}"
-  io.save(path, svg)
-  Console.print("Saved {name}")
+  io.remove("{folder}/{worksheet_name(order)}")
+  io.save("{folder}/{key_name(order)}", key.draw(order, made))
+  io.save("{folder}/{worksheet_name(order)}", worksheet.draw(order, made.plan))
 }
 
 fn main() -> u8 {
@@ -67,9 +63,12 @@ fn main() -> u8 {
     return io.report(1, "banquet: {system.unquoted_line(advice(order, reason))}")
   }
 
-  Console.print("Hall {order.seed}: {made.census()}")
-  Console.print("Level: {grade.of(made.plan).describe()}")
   folder: Path = if chosen.out is some(named) { named.path() } else { "." }
   save_sheets(folder, order, made) catch e { return io.report(3, "banquet: {e}") }
+
+  Console.print("Hall {order.seed}: {made.census()}")
+  Console.print("Level: {grade.of(made.plan).describe()}")
+  Console.print("Saved {key_name(order)}")
+  Console.print("Saved {worksheet_name(order)}")
   0
 }
