@@ -42,7 +42,7 @@ a new tiling. src/plan.stet defines an answer, and src/puzzle.stet checks the ke
 The search isn't proved. What it finds is checked on every run, and the run tries again or stops if
 a check fails. **It's proved that in any puzzle that passes those checks:**
 - The key covers each floor square exactly once, and never a pillar or a wall.
-- Each table holds exactly one number, which is its area.
+- Each table holds exactly one number, which is its area, and no number is left over.
 - There's no other answer, even with shapes from outside the chosen times tables.
 - Each table has a chosen times table as one side, and no more than `--up-to` as the other.
 - The room fits within `--size`, and has a pillar, an alcove and a pinwheel, as NOTES.md describes

@@ -18,6 +18,8 @@ pub type Puzzle {
       if is_under(square, rect) { @plan.room.is_floor(square) }
     }
   }
+  // No number is on a pillar or in a wall, where no table could hold it.
+  claim every clue in @plan.clues { @plan.room.is_floor(clue.square) }
   // A pupil who follows the rules has drawn just the tables in the key.
   claim every answer: List<Rect> {
     if is_division(@plan, answer) {
@@ -42,6 +44,7 @@ pub fn Puzzle.checked(plan: Plan, key: List<Rect>, lesson: Lesson) -> Puzzle? {
     identical(puzzle.plan, plan) and puzzle.key == key and puzzle.lesson == lesson
   }
 
+  if not plan.clues.all(clue => plan.room.is_floor(clue.square)) { return none }
   if not plan.is_divided_by(key) or not key.all(rect => lesson.allows(rect)) { return none }
   if not solver.surviving_positions(plan).all(position => key.has(position)) { return none }
 

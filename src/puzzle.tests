@@ -1,4 +1,5 @@
 import ./pictures { plan_of, tables_of }
+import ./plan { Clue }
 
 fn lesson_of(times_tables: List<Int>) -> Lesson { Lesson { times_tables, up_to: 12 } }
 
@@ -24,6 +25,14 @@ test "refuses a second answer that uses shapes from outside the lesson" {
 test "refuses a key that isn't the answer" {
   key = tables_of(["abbb", "aeec", "aeec", "dddc"])
   expect Puzzle.checked(pinwheel_plan(), key, lesson_of([2, 3])) is none
+}
+
+test "refuses a number that's on no table" {
+  key = tables_of(["aa#"])
+  var plan = plan_of(["2.#"])
+  expect Puzzle.checked(plan, key, lesson_of([2])) is not none
+  plan.clues.push(Clue { square: Square { x: each(2, 3), y: 0 }, area: 2 })
+  expect Puzzle.checked(plan, key, lesson_of([2])) is none
 }
 
 test "refuses a table from another times table" {
