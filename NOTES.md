@@ -8,6 +8,21 @@
 - **Is the grade a total, or a rate?** We grade by eliminations per 100 squares of floor, so that
   each level can be had for each times table. So a large easy room is still long work. The
   boundaries between the levels haven't been tried on pupils.
+- **Should one seed with different options be a different hall?** The hall's number is the seed. So
+  `--seed 42` at two levels gives two worksheets headed "Hall 42", usually with the same answer, and
+  in one folder the second replaces the first without warning. If that save fails, the first
+  worksheet is gone too. The options could be part of the number, or a run could refuse to replace
+  another puzzle.
+- **Must every chosen times table appear?** `-t 2,12 -s 8x8` has no space for a side of 12, but is
+  still headed "Times tables 2, 12". A run could warn, or refuse. Likewise `-t 2 -t 7` takes only
+  the 7, and could take both.
+- **Is a smaller room better than a long wait?** We took `--size` as an upper limit, and shrink a
+  large room that keeps failing. Filling 40 by 40 with one times table would take a better tiler.
+- **May `--out` go through a link in the current folder,** such as one to a shared drive? The limits
+  in package.stet refuse it. Allowing it means letting the program write anywhere, or giving up the
+  lock on the folder.
+- **Is A4 enough?** On US Letter, Chromium prints each sheet on two pages. And in a 40 by 40 room,
+  the key's smallest labels are in 4-point type.
 
 ## Rules that must always hold
 1. The tables in the key cover every floor square exactly once, and never a pillar or a wall.
@@ -31,7 +46,7 @@
   of squares. So `-t 7 -s 40x40` may give a room of about 30 by 30.
 - A puzzle can be solved by elimination alone. One that needs a guess is treated as ambiguous.
 - No table is a single square, even in the 1 times table.
-- The tiler favors using every chosen times table, but one may be missing.
+- The tiler favors using every chosen times table, but some may be missing.
 - A side is at most 40 squares so that the sheet can be read, and so a times table is at most 40.
 - A label names the times table first, as in 7 × 4, and adds "= 28" where there's space.
 - The key gives the options that make the puzzle again. The worksheet gives only the hall's number.

@@ -23,9 +23,14 @@ The last one saves hall-42-key.svg and hall-42-worksheet.svg. Open them in a bro
 | `--seed` | the hall's number: the same seed and options make the same puzzle | random |
 | `-o`, `--out` | the folder to save in | this one |
 
-Most puzzles take under a second. One large times table alone takes a few seconds, and up to a
-minute or so in the largest room. The exit code is 1 if no such puzzle was found (the message says
-what to change), 2 for a wrong option, and 3 if a sheet couldn't be saved.
+Most puzzles take under a second, and one large times table alone takes a few seconds. A large room
+can take half a minute, and may come out smaller than `--size`. A times table from 13 to 21 alone
+can take minutes, and so can finding that an order can't be met. One above 21 needs a smaller times
+table beside it.
+
+The exit code is 1 if no such puzzle was found (the message says what to try), 2 for a wrong option,
+and 3 if a sheet couldn't be saved. If `--out` goes through a link that leads out of the current
+folder, it's refused, so give the folder's real path.
 
 ## Levels
 A *position* is a rectangle that looks right for a number: it has that area, stands on the floor
@@ -51,12 +56,16 @@ a check fails. **It's proved that in any puzzle that passes those checks:**
 
 **Two things are proved about the sheets, and both stop short of the SVG text:**
 - A run makes one puzzle, and saves only what was drawn from it. The worksheet is drawn from the
-  floor and the numbers, without the key. That the drawings are faithful is only tested.
+  floor and the numbers, without the key. That the drawings are faithful, and that both are saved,
+  each under its own name, is only tested.
 - The place that's worked out for a floor of up to 40 by 40 is on the paper, between the panel and
   the footer, with squares of at least 4.5 mm. That the sheets put it there is only tested.
 
+It's also proved that nothing is printed before a sheet is saved, so a closed pipe can't lose one.
+
 **Only tested:**
-- That the search finds a puzzle, and that the options are read correctly.
+- That the search finds a puzzle in good time, and that the options are read correctly. After a
+  change to the search, run slow/every_order.sh, which tries large rooms and isn't in the gate.
 - That no pillar, alcove or pinwheel is missed from the key's counts, or counted twice. These and
   the grade are compared with slow models of the rules' words, in src/by_the_book.tests.
 - What's on the sheets: the floor, walls, pillars, numbers, labels, colors, wording and hall number.
