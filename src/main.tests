@@ -146,6 +146,52 @@ test "the saved sheets keep every rule, by the book" (
 
 fn numbers_in(text: Str) -> List<Int> { text.words().filter_map(word => word.to_int()) }
 
+test "a second puzzle with the same number is refused, until it's told to replace" with scenarios {
+  with_tool(() => {
+    sheets = ["hall-42-key.svg", "hall-42-worksheet.svg"]
+    easy_summary = """
+      Hall 42: 20 tables, 4 pillars, 4 alcoves and 2 pinwheels
+      Level: easy, with 2 factor pairs and 26 positions to eliminate
+      Saved hall-42-key.svg
+      Saved hall-42-worksheet.svg
+
+      """
+    expect run_command("--seed 42 -l easy") == CommandResult { stdout: easy_summary }
+    easy = sheets.map(name => read_file(name))
+
+    expect_refusal(run_command("--seed 42 -l hard"), sheets)
+    expect sheets.map(name => read_file(name)) == easy
+    expect run_command("--seed 42 -l easy") == CommandResult { stdout: easy_summary }
+    expect sheets.map(name => read_file(name)) == easy
+
+    stdout = """
+      Hall 42: 20 tables, 4 pillars, 4 alcoves and 2 pinwheels
+      Level: hard, with 13 factor pairs and 106 positions to eliminate
+      Saved hall-42-key.svg
+      Saved hall-42-worksheet.svg
+
+      """
+    expect run_command("--seed 42 -l hard --replace") == CommandResult { stdout }
+    expect sheets.all(name => read_file(name) is some(svg) and svg.contains("★★★ hard"))
+  })
+}
+
+test "a worksheet that isn't this run's is kept, and gets no key" with scenarios {
+  with_tool(() => {
+    mine = "<svg xmlns=\"http://www.w3.org/2000/svg\"/>\n"
+    write_file("monday/hall-1-worksheet.svg", mine)
+    expect_refusal(run_command("--seed 1 -o monday"), ["hall-1-worksheet.svg"])
+    expect read_file("monday/hall-1-worksheet.svg") == mine
+    expect read_file("monday/hall-1-key.svg") is none
+  })
+}
+
+fn expect_refusal(run: CommandResult, in_the_way: [Str]) {
+  expect run.exit_code == 3 and run.stdout == ""
+  expect in_the_way.any(name => run.stderr.contains(name))
+  expect ["--replace", "--out", "--seed"].all(option => run.stderr.contains(option))
+}
+
 // Two quick puzzles that have the same hall number.
 const rival_commands: List<Text> = [
   "-t 2 -s 6x6 -l easy --seed 4",
