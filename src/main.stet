@@ -27,6 +27,14 @@ claim before io.save(_, svg, _) {
     or (last worksheet.draw returned drawn and drawn.bytes == svg)
 }
 
+// Nothing is removed or saved over unless the teacher said --replace.
+claim before io.remove(_, _) { was_told_to_replace() }
+claim before io.save(_, _, _) { was_told_to_replace() }
+
+spec fn was_told_to_replace() -> Bool {
+  any cli.read<Options>(_, _, _, _, _) returned chosen { chosen.replace }
+}
+
 // Printing ends the program if its reader has gone, so every change to the folder comes first.
 claim before io.remove(_, _) { not Console.print called }
 claim before io.save(_, _, _) { not Console.print called }

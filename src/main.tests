@@ -1,4 +1,5 @@
 // These tests run the real main on a simulated machine.
+import sim
 import tasks
 import server/scenarios { CommandResult, check_concurrent, read_file, run_command, write_file }
 import ./brute_force
@@ -204,21 +205,118 @@ fn expect_any_worksheet_to_have_its_key() {
   expect handed_out.room == solved.room and Set.of(handed_out.clues) == Set.of(solved.clues)
 }
 
+// What the folder has by a sheet's name, compared with what the run would save there.
+type Found = absent | identical | empty | cut_short | added_to | one_letter_off | rival
+
+// Saves the second of the rival puzzles in wanted/, and the first in rival/.
+fn save_both_rivals() {
+  expect run_command("{rival_commands[1]} -o wanted").exit_code == 0
+  expect run_command("{rival_commands[0]} -o rival").exit_code == 0
+}
+
+fn wanted(name: Str) -> Text { read_file("wanted/{name}") else panic("it was saved") }
+
+fn plant(name: Str, found: Found) {
+  svg = wanted(name)
+  match found {
+    :absent => {}
+    :identical => write_file(name, svg)
+    :empty => write_file(name, "")
+    :cut_short => write_file(name, svg[..svg.size - 1])
+    :added_to => write_file(name, svg + "\n")
+    :one_letter_off => write_file(name, svg.replace("Hall 4", "Hall 5"))
+    :rival => write_file(name, read_file("rival/{name}") else panic("it was saved"))
+  }
+}
+
+const sheet_names: List<Text> = ["hall-4-key.svg", "hall-4-worksheet.svg"]
+
+test "a run saves both sheets, unless one that differs is there and may not go" with scenarios {
+  set_time_limit(120s)
+  found = [each(Found.all), each(Found.all)]
+  option = each("", "--replace")
+  with_tool(() => {
+    save_both_rivals()
+    var in_the_way = List<Str>()
+    for at, name in sheet_names {
+      plant(name, found[at])
+      if found[at] is not :absent | :identical { in_the_way.push(name) }
+    }
+
+    before = sheet_names.map(name => read_file(name))
+    run = run_command("{rival_commands[1]} {option}")
+    if option == "--replace" or in_the_way.is_empty() {
+      expect run.exit_code == 0 and sheet_names.all(name => read_file(name) == wanted(name))
+    } else {
+      expect_refusal(run, in_the_way)
+      expect sheet_names.map(name => read_file(name)) == before
+    }
+  })
+}
+
+test "whatever fails, a sheet that's there is kept, and isn't joined by a stranger" with scenarios {
+  set_time_limit(120s)
+  name = each(sheet_names)
+  found = each(Found.absent, Found.identical, Found.rival)
+  with_tool(() => {
+    save_both_rivals()
+    plant(name, found)
+    before = sheet_names.map(either => read_file(either))
+    exit_code = simulate(() => run_command(rival_commands[1]).exit_code)
+    for at, either in sheet_names {
+      is_new = before[at] is none and found != :rival and read_file(either) == wanted(either)
+      expect read_file(either) == before[at] or is_new
+      if exit_code == 0 { expect read_file(either) == wanted(either) }
+    }
+  })
+}
+
+test "a file that another program saves during a run is kept" with scenarios {
+  set_time_limit(120s)
+  name = each(sheet_names)
+  operation = each(1..=60)
+  with_tool(() => {
+    (_, edited) = sim.pause_at_file_operation(
+      operation,
+      1m,
+      () => run_command(rival_commands[0]),
+      _ => write_file(name, "mine"),
+    )
+
+    if operation == 60 { expect edited is none }  // So no operation was left out.
+    if edited is not none { expect read_file(name) == "mine" }
+  })
+}
+
+test "of two different puzzles racing for one number, just one is saved" with scenarios {
+  set_time_limit(120s)
+  with_tool(() => {
+    save_both_rivals()
+    runs = simulate(only: [], () => tasks.map_index(2, at => run_command(rival_commands[at])))
+    winner = runs.find_where(run => run.exit_code == 0) else panic("one is saved")
+    expect_refusal(runs[1 - winner], sheet_names)
+    folder = ["rival", "wanted"][winner]
+    expect sheet_names.all(name => read_file(name) == read_file("{folder}/{name}"))
+  })
+}
+
 test "whatever fails, a worksheet is never left beside another puzzle's key" with scenarios {
   set_time_limit(120s)
   with_tool(() => {
     expect run_command(rival_commands[0]).exit_code == 0
-    exit_code = simulate(() => run_command(rival_commands[1]).exit_code)
+    exit_code = simulate(() => run_command("{rival_commands[1]} --replace").exit_code)
     expect_any_worksheet_to_have_its_key()
     if exit_code == 0 { expect sheet("worksheet").contains("Times tables 2, 3") }
   })
 }
 
-test "two runs at once leave a worksheet and a key that match" with scenarios {
+test "two runs that replace at once leave a worksheet and a key that match" with scenarios {
   set_time_limit(120s)
   with_tool(() => {
-    exit_codes =
-      simulate(only: [], () => tasks.map_index(2, at => run_command(rival_commands[at]).exit_code))
+    exit_codes = simulate(
+      only: [],
+      () => tasks.map_index(2, at => run_command("{rival_commands[at]} --replace").exit_code),
+    )
     expect exit_codes == [0, 0] and read_file("hall-4-worksheet.svg") is not none
     expect_any_worksheet_to_have_its_key()
   })
@@ -226,14 +324,16 @@ test "two runs at once leave a worksheet and a key that match" with scenarios {
 
 test "a run that's paused at any point doesn't mix its sheets with another's" with scenarios {
   set_time_limit(120s)
-  with_tool(() => check_concurrent(rival_commands[0], rival_commands[1]))
+  (first, second) = (each("", "--replace"), each("", "--replace"))
+  with_tool(() => check_concurrent("{rival_commands[0]} {first}", "{rival_commands[1]} {second}"))
 }
 
 const approved_worksheet: [u8] = embed "golden/hall-4-worksheet.svg"
 const approved_key: [u8] = embed "golden/hall-4-key.svg"
 
 // Reading a sheet back can't tell what's too faint, or is hidden by something drawn later. If the
-// sheets are meant to change, run this command with `-o src/golden`, and look at them in a browser.
+// sheets are meant to change, run this command with `-o src/golden --replace`, and look at them in
+// a browser.
 test "the sheets are the ones that were checked by eye" with scenarios {
   with_tool(() => {
     expect run_command("-t 2,3,7 -s 14x14 --seed 4").exit_code == 0

@@ -13,6 +13,7 @@ pub data Options {
   level: Level = :medium,  // how much there is to eliminate
   seed: Int?,              // the same seed and options make the same puzzle (default: random)
   out: cli.File?,          // the folder to save in (default: this one)
+  replace: Bool,           // replace any sheets there that have the same hall number
 }
 
 pub Options is cli.Cli {

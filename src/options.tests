@@ -23,6 +23,7 @@ test "each option reaches the order" {
     level: :hard,
     seed: none,
     out: none,
+    replace: false,
   }
 
   lesson = Lesson { times_tables: [3, 7], up_to: 9 }
