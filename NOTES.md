@@ -11,6 +11,8 @@ None.
 5. Every room has a pillar, an alcove and a pinwheel.
 6. The puzzle is as hard as the teacher asked for.
 7. The worksheet shows the same puzzle as its key, and gives none of the answer away.
+8. Without `--replace`, no run changes or removes what's in a sheet that the teacher already has.
+9. A worksheet is never left beside another puzzle's key.
 
 ## Other rules
 - A table's shape, and not only its area, comes from a chosen times table. With only the 12 times
@@ -35,6 +37,8 @@ None.
 - A label names the times table first, as in 7 × 4, and adds "= 28" where there's space.
 - Small labels are accepted in the largest rooms.
 - The key gives the options that make the puzzle again. The worksheet gives only the hall's number.
-- Sheets with the same hall number in that folder are replaced. A run that fails may leave a key
-  alone, but never a worksheet beside another puzzle's key. Runs take turns to save in a folder.
+- Anything else by a sheet's name, such as a folder or a broken link, stops a run as a sheet that
+  differs does. So does a file that can't be read. A random seed is refused like any other.
+- Runs take turns to save in a folder, so of two different puzzles racing for one number, just one
+  is saved. A run that fails may leave a key alone. With `--replace`, the old worksheet may be gone.
 - `--out` through a link that leaves the current folder is refused.

@@ -22,6 +22,11 @@ The last one saves hall-42-key.svg and hall-42-worksheet.svg. Open them in a bro
 | `-l`, `--level` | `easy`, `medium` or `hard` | `medium` |
 | `--seed` | the hall's number: the same seed and options make the same puzzle | random |
 | `-o`, `--out` | the folder to save in | this one |
+| `--replace` | replace any sheets there that have the same hall number | keep them |
+
+If the folder has a file by the name of either sheet, and it differs in any way from what the run
+would save there, nothing is saved unless you say `--replace`. That includes a sheet that you edited,
+or that an earlier version drew. A sheet that's identical is left as it is.
 
 Most puzzles take under a second, and one large times table alone takes a few seconds. A large room
 can take half a minute, and may come out smaller than `--size`. A times table from 13 to 21 alone
@@ -29,8 +34,8 @@ can take minutes, and so can finding that an order can't be met. One above 21 ne
 table beside it.
 
 The exit code is 1 if no such puzzle was found (the message says what to try), 2 for a wrong option,
-and 3 if a sheet couldn't be saved. If `--out` goes through a link that leads out of the current
-folder, it's refused, so give the folder's real path.
+and 3 if a sheet couldn't be saved, or a different one is in its way. If `--out` goes through a link
+that leads out of the current folder, it's refused, so give the folder's real path.
 
 ## Levels
 A *position* is a rectangle that looks right for a number: it has that area, stands on the floor
@@ -61,7 +66,10 @@ a check fails. **It's proved that in any puzzle that passes those checks:**
 - The place that's worked out for a floor of up to 40 by 40 is on the paper, between the panel and
   the footer, with squares of at least 4.5 mm. That the sheets put it there is only tested.
 
-It's also proved that nothing is printed before a sheet is saved, so a closed pipe can't lose one.
+**It's also proved that:**
+- Without `--replace`, a run removes no file, and saves only by a call that refuses a name that's
+  taken.
+- Nothing is printed before a sheet is saved, so a closed pipe can't lose one.
 
 **Only tested:**
 - That the search finds a puzzle in good time, and that the options are read correctly. After a
@@ -72,4 +80,5 @@ It's also proved that nothing is printed before a sheet is saved, so a closed pi
   The tests read a saved worksheet back, solve it by brute force, and compare it with the saved key.
   One pair of sheets, in src/golden, was checked by eye and has to come out the same. No test
   renders a sheet, so the widths of text are estimates.
+- That a run saves neither sheet if one that differs is there, and both if none is.
 - That a failed save, a crash or a second run never leaves a worksheet beside another puzzle's key.

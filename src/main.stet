@@ -22,7 +22,10 @@ claim before worksheet.draw(order, plan) {
   last maker.make(order) returned puzzle and identical(puzzle.plan, plan)
 }
 
-claim before io.save(_, svg, _) {
+claim before io.save(_, svg, _) { was_drawn(svg) }
+claim before io.save_new(_, svg, _) { was_drawn(svg) }
+
+spec fn was_drawn(svg: [u8]) -> Bool {
   (last key.draw returned drawn and drawn.bytes == svg)
     or (last worksheet.draw returned drawn and drawn.bytes == svg)
 }
@@ -38,9 +41,19 @@ spec fn was_told_to_replace() -> Bool {
 // Printing ends the program if its reader has gone, so every change to the folder comes first.
 claim before io.remove(_, _) { not Console.print called }
 claim before io.save(_, _, _) { not Console.print called }
+claim before io.save_new(_, _, _) { not Console.print called }
 
 claim never uses Stdout except [Console.print, cli.read, cli.report]
-claim never uses files except [io.make_folders, io.lock, io.remove, io.save]
+
+claim never uses files except [
+  files.read,
+  io.make_folders,
+  io.lock,
+  io.remove,
+  io.save,
+  io.save_new,
+  io.sync_parent,
+]
 
 fn advice(order: Order, reason: GaveUp) -> Text {
   size = "{order.width}x{order.height}"
@@ -53,15 +66,44 @@ fn advice(order: Order, reason: GaveUp) -> Text {
 fn key_name(order: Order) -> Text { "hall-{order.seed}-key.svg" }
 fn worksheet_name(order: Order) -> Text { "hall-{order.seed}-worksheet.svg" }
 
-fn save_sheets(folder: Path, order: Order, made: Puzzle) {
+data Sheet { path: Path, svg: Text }
+
+fn save_sheets(folder: Path, order: Order, made: Puzzle, may_replace: Bool) {
+  answers = Sheet { path: "{folder}/{key_name(order)}", svg: key.draw(order, made) }
+  handout = Sheet {
+    path: "{folder}/{worksheet_name(order)}",
+    svg: worksheet.draw(order, made.plan),
+  }
+
   io.make_folders(folder)
 
   // Another puzzle may have the same hall number. So runs take turns, an old worksheet is removed
   // before its key is replaced, and the new worksheet comes last.
   _lock = io.lock("{folder}/")
-  io.remove("{folder}/{worksheet_name(order)}")
-  io.save("{folder}/{key_name(order)}", key.draw(order, made))
-  io.save("{folder}/{worksheet_name(order)}", worksheet.draw(order, made.plan))
+  if may_replace {
+    io.remove(handout.path)
+    io.save(answers.path, answers.svg)
+    io.save(handout.path, handout.svg)
+  } else {
+    // Both names are checked before either sheet is saved.
+    (has_answers, has_handout) = (answers.is_saved(), handout.is_saved())
+    if not has_answers { io.save_new(answers.path, answers.svg) }
+    if not has_handout { io.save_new(handout.path, handout.svg) }
+  }
+}
+
+// Returns false if the sheet's name is free, and fails with `exists` if anything else has it.
+fn Sheet.is_saved(self) -> Bool {
+  if not io.exists(@path) { return false }
+  is_same = io.stat(@path) is some(found)
+    and found.kind is :file
+    and found.size == @svg.size
+    and io.read(@path) == @svg.bytes
+  if not is_same { fail io.error(@path, :exists) }
+
+  // The run that saved it may have been killed before the name would survive a power cut.
+  io.sync_parent(@path)
+  true
 }
 
 fn main() -> u8 {
@@ -72,7 +114,13 @@ fn main() -> u8 {
   }
 
   folder: Path = if chosen.out is some(named) { named.path() } else { "." }
-  save_sheets(folder, order, made) catch e { return io.report(3, "banquet: {e}") }
+  save_sheets(folder, order, made, chosen.replace) catch e {
+    if e.reason is not :exists { return io.report(3, "banquet: {e}") }
+    return io.report(
+      3,
+      "banquet: {e.path} is already there, and differs from this run's sheet. Use --replace to replace it, or try another --out or another --seed.",
+    )
+  }
 
   Console.print("Hall {order.seed}: {made.census()}")
   Console.print("Level: {grade.of(made.plan).describe()}")

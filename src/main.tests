@@ -271,12 +271,23 @@ test "whatever fails, a sheet that's there is kept, and isn't joined by a strang
   })
 }
 
+test "after a failed run, a second one leaves both sheets, even if the power fails" with scenarios {
+  set_time_limit(120s)
+  with_tool(() => {
+    save_both_rivals()
+    _ = simulate(() => run_command(rival_commands[1]))
+    expect run_command(rival_commands[1]).exit_code == 0
+    scenarios.power_loss()
+    expect sheet_names.all(name => read_file(name) == wanted(name))
+  })
+}
+
 test "a file that another program saves during a run is kept" with scenarios {
   set_time_limit(120s)
   name = each(sheet_names)
   operation = each(1..=60)
   with_tool(() => {
-    (_, edited) = sim.pause_at_file_operation(
+    (run, edited) = sim.pause_at_file_operation(
       operation,
       1m,
       () => run_command(rival_commands[0]),
@@ -285,6 +296,7 @@ test "a file that another program saves during a run is kept" with scenarios {
 
     if operation == 60 { expect edited is none }  // So no operation was left out.
     if edited is not none { expect read_file(name) == "mine" }
+    if run.exit_code != 0 { expect_refusal(run, [name]) }
   })
 }
 
