@@ -48,5 +48,5 @@ test "the longest options stay on the paper" {
 
   // A digit is 0.56 of the font's size in width, and the other characters are narrower on average.
   width = read_back.content(line).size * read_back.attribute(line, "font-size") * 56 / 100
-  expect read_back.attribute(line, "x") + width <= 2100
+  expect read_back.attribute(line, "x") + width <= read_back.frame_of(svg).right
 }

@@ -80,7 +80,19 @@ pub fn walls_in(svg: Str) -> List<Stroke> {
   })
 }
 
-// Where these squares land on the page, in tenths of a millimeter.
+// The part of the page that's printed, in page units.
+pub fn frame_of(svg: Str) -> Rect {
+  [left, top, width, height] = between(svg, " viewBox=\"", "\"").words().map(word => whole(word))
+    else panic("there are four numbers")
+  Rect(left, top, width, height)
+}
+
+// The sheet's "width" or "height" on paper.
+pub fn millimeters(svg: Str, name: Str) -> F64 {
+  between(svg.lines()[0], " {name}=\"", "mm\"").to_float() else panic("it's a number")
+}
+
+// Where these squares land on the page, in page units.
 pub fn on_page(svg: Str, squares: Rect) -> Rect {
   [plan] = elements(svg, "plan") else panic("one group has the whole plan")
   (x, some(y)) = between(plan, "transform=\"translate(", ")").cut(' ') else panic("it's a point")
