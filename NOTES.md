@@ -35,6 +35,7 @@ None.
 - The tiler favors using every chosen times table, but some may be missing.
 - A side is at most 40 squares so that the sheet can be read, and so a times table is at most 40.
 - A label names the times table first, as in 7 × 4, and adds "= 28" where there's space.
+- A sheet is 181 by 253.4 mm on any paper, at the top of the page and centered across it.
 - Small labels are accepted in the largest rooms.
 - The key gives the options that make the puzzle again. The worksheet gives only the hall's number.
 - Anything else by a sheet's name, such as a folder or a broken link, stops a run as a sheet that

@@ -2,7 +2,7 @@
 
 Makes puzzles for teaching factors. Pupils get a floor plan with pillars, alcoves and scattered
 numbers, and divide the whole floor into rectangular tables, each holding one number equal to its
-area. Each run saves two A4 pages as SVG: the worksheet, and a key that labels every table as a
+area. Each run saves two pages as SVG: the worksheet, and a key that labels every table as a
 multiplication and picks out the pinwheels in color.
 
 ## Running it
@@ -13,6 +13,8 @@ Build it with `stet build -o banquet`. Then:
     ./banquet --tables 2,5,10 --up-to 10 --size 12x14 --level hard --seed 42
 
 The last one saves hall-42-key.svg and hall-42-worksheet.svg. Open them in a browser to print them.
+Each fits on one page of A4 or US Letter, with the browser's usual margins. In a 40 by 40 room, the
+squares print at 4 mm, and the key's smallest labels are in type of just under 4 points.
 
 | Option | Meaning | Default |
 |-|-|-|
@@ -63,8 +65,9 @@ a check fails. **It's proved that in any puzzle that passes those checks:**
 - A run makes one puzzle, and saves only what was drawn from it. The worksheet is drawn from the
   floor and the numbers, without the key. That the drawings are faithful, and that both are saved,
   each under its own name, is only tested.
-- The place that's worked out for a floor of up to 40 by 40 is on the paper, between the panel and
-  the footer, with squares of at least 4.5 mm. That the sheets put it there is only tested.
+- The place that's worked out for a floor of up to 40 by 40 is within the sheet's sides, between the
+  panel and the footer, with squares of at least 45 page units. That the sheets put it there, and
+  that 45 units print at 4 mm, is only tested.
 
 **It's also proved that:**
 - Without `--replace`, a run removes no file, and saves only by a call that refuses a name that's
@@ -78,7 +81,8 @@ a check fails. **It's proved that in any puzzle that passes those checks:**
   the grade are compared with slow models of the rules' words, in src/by_the_book.tests.
 - What's on the sheets: the floor, walls, pillars, numbers, labels, colors, wording and hall number.
   The tests read a saved worksheet back, solve it by brute force, and compare it with the saved key.
-  One pair of sheets, in src/golden, was checked by eye and has to come out the same. No test
-  renders a sheet, so the widths of text are estimates.
+  One pair of sheets, in src/golden, was checked by eye and has to come out the same.
+- That a sheet prints on one page, with nothing cut off and no text overlapping. test/print.py prints
+  six pairs from Chromium, if that's installed. No other browser has been tried.
 - That a run saves neither sheet if one that differs is there, and both if none is.
 - That a failed save, a crash or a second run never leaves a worksheet beside another puzzle's key.

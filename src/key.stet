@@ -84,7 +84,7 @@ fn teachers_notes(order: Order, made: Puzzle) -> Html {
     <text x="195" y="610" font-weight="bold">This hall has {made.census()}.</text>
     <text x="195" y="666">It's {grade.of(made.plan).describe()}.</text>
     <text x="195" y="722">Red and orange tables interlock in a pinwheel, around a pillar or a yellow table.</text>
-    <text x="195" y="778" font-size="{min(28, 3400 / again.size)}">{again}</text>
+    <text x="195" y="778" font-size="{min(28, 3300 / again.size)}">{again}</text>
     </g>
     """
 }

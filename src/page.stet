@@ -1,10 +1,15 @@
-// The A4 page that the worksheet and the key share. Its unit is a tenth of a millimeter.
+// The page that the worksheet and the key share.
 import markup
 import ./floor_art { ink, unit }
 import ./geometry { Rect }
 import ./grade { Level }
 import ./lesson { Lesson }
 import ./maker { Order, max_side }
+
+// The part of the page that's printed, and a page unit's length on paper. The browser adds margins.
+// With half an inch of them, the frame fits across A4 and down US Letter.
+const frame = Rect { left: 50, top: 80, right: 2050, bottom: 2880 }
+const unit_in_mm = 0.0905
 
 const plan_box = Rect { left: 150, top: 880, right: 1950, bottom: 2720 }
 const widest_square = 170
@@ -18,9 +23,9 @@ pub fn compose(order: Order, kind: Str, panel: Html, drawing: Html, extent: Rect
   subtitle = "{name_times_tables(order.lesson)} · {stars(order.level)} {order.level.name}"
   subtitle_size = min(42, 3600 / subtitle.char_count())
   svg: Html = """
-    <svg xmlns="http://www.w3.org/2000/svg" width="210mm" height="297mm" viewBox="0 0 2100 2970" font-family="Helvetica, Arial, 'Liberation Sans', sans-serif" fill="{ink}">
+    <svg xmlns="http://www.w3.org/2000/svg" width="{on_paper(frame.width())}" height="{on_paper(frame.height())}" viewBox="{frame.left} {frame.top} {frame.width()} {frame.height()}" style="margin: 0 auto" font-family="Helvetica, Arial, 'Liberation Sans', sans-serif" fill="{ink}">
     <title>Divide the Banquet Hall: {kind} for hall {order.seed}</title>
-    <rect width="2100" height="2970" fill="#fff"/>
+    <rect x="{frame.left}" y="{frame.top}" width="{frame.width()}" height="{frame.height()}" fill="#fff"/>
     {bunting()}
     <text x="1050" y="315" font-family="Georgia, 'Liberation Serif', serif" font-size="104" font-weight="bold" text-anchor="middle">Divide the Banquet Hall</text>
     <text x="1050" y="390" font-size="{subtitle_size}" fill="{accent}" text-anchor="middle">{subtitle}</text>
@@ -36,6 +41,8 @@ pub fn compose(order: Order, kind: Str, panel: Html, drawing: Html, extent: Rect
   svg.xml()
 }
 
+fn on_paper(length: Int) -> Text { "{(F64(length) * unit_in_mm).to_fixed(1)}mm" }
+
 // Where the corner of square (0, 0) lands on the page, and how long a square is there.
 pub data Placement { left: Int, top: Int, side: Int }
 
@@ -43,13 +50,13 @@ pub data Placement { left: Int, top: Int, side: Int }
 pub fn place(extent: Rect) -> Placement {
   require Rect(0, 0, max_side, max_side).contains(extent), extent.width() > 0, extent.height() > 0
 
-  // The floor is 15 mm in from the sides of the paper, below the panel and above the footer.
-  claim 150 <= result.left + result.side * extent.left
-  claim result.left + result.side * extent.right <= 2100 - 150
+  // The floor is 100 units in from the frame's sides, below the panel and above the footer.
+  claim frame.left + 100 <= result.left + result.side * extent.left
+  claim result.left + result.side * extent.right <= frame.right - 100
   claim 880 <= result.top + result.side * extent.top
   claim result.top + result.side * extent.bottom <= 2720
 
-  // A square is never too small to read.
+  // A square is never too small to read: this is just over 4 mm.
   claim result.side >= 45
 
   side =

@@ -1,6 +1,6 @@
-<svg xmlns="http://www.w3.org/2000/svg" width="210mm" height="297mm" viewBox="0 0 2100 2970" font-family="Helvetica, Arial, 'Liberation Sans', sans-serif" fill="#2b2633">
+<svg xmlns="http://www.w3.org/2000/svg" width="181.0mm" height="253.4mm" viewBox="50 80 2000 2800" style="margin: 0 auto" font-family="Helvetica, Arial, 'Liberation Sans', sans-serif" fill="#2b2633">
 <title>Divide the Banquet Hall: worksheet for hall 4</title>
-<rect width="2100" height="2970" fill="#fff"/>
+<rect x="50" y="80" width="2000" height="2800" fill="#fff"/>
 <polygon points="178,106 242,118 210,170" fill="#e8a0a0"/>
 <polygon points="258,121 322,129 290,183" fill="#f4cf7a"/>
 <polygon points="338,130 402,135 370,191" fill="#9cc9b4"/>
