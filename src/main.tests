@@ -32,6 +32,24 @@ test "a wrong option exits with 2" with scenarios {
   })
 }
 
+test "repeated times tables give the sheets that one list of them does" with scenarios {
+  repeated = each("-t 2 -t 7", "-t 7 -t 2", "-t 7 --tables 2,7 -t 2")
+  with_tool(() => {
+    stdout = """
+      Hall 2: 20 tables, 2 pillars, 5 alcoves and 1 pinwheel
+      Level: medium, with 6 factor pairs and 66 positions to eliminate
+      Saved hall-2-key.svg
+      Saved hall-2-worksheet.svg
+
+      """
+    expect run_command("{repeated} --seed 2") == CommandResult { stdout }
+    expect run_command("-t 2,7 --seed 2 -o listed") == CommandResult { stdout }
+    for name in ["hall-2-key.svg", "hall-2-worksheet.svg"] {
+      expect read_file(name) == read_file("listed/{name}")
+    }
+  })
+}
+
 test "a puzzle that can't be made exits with 1, and says what to try" with scenarios {
   with_tool(() => {
     refusal = run_command("--tables 12 --size 10x10")
