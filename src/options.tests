@@ -1,3 +1,5 @@
+import server/scenarios { run_command }
+
 test "reads lists and ranges of times tables" {
   expect TimesTables.read("7")?.numbers == [7]
   expect TimesTables.read("10, 2-4,3")?.numbers == [2, 3, 4, 10]
@@ -35,4 +37,51 @@ test "the times tables that the key prints read back as the same ones" (wanted: 
   if times_tables.is_empty() { return }
   printed = Lesson { times_tables, up_to: 12 }.runs("-").join(",")
   expect TimesTables.read(printed)?.numbers == times_tables
+}
+
+// Stands in for main, to show what a command line orders without making the puzzle.
+fn print_order() -> u8 {
+  chosen = cli.read<Options>("banquet") catch e { return cli.report(e) }
+  order = chosen.order(chosen.seed else 0)
+  Console.print(order.lesson.times_tables.map(number => "{number}").join(" "))
+  Console.print(order.command())
+  0
+}
+
+type TimesTable = Int where 1 <= it <= 40
+data Span { one_end: TimesTable, other_end: TimesTable, is_long_option: Bool }
+
+fn Span.low(self) -> Int { min(@one_end, @other_end) }
+fn Span.high(self) -> Int { max(@one_end, @other_end) }
+
+fn Span.option(self) -> Text {
+  "{if @is_long_option { "--tables" } else { "-t" }} {@low()}-{@high()}"
+}
+
+test "every times table that's named anywhere is ordered, once and in rising order" (
+  spans: List<Span>,
+) with scenarios {
+  named = List
+    .filled_by(40, at => at + 1)
+    .filter(number => spans.any(span => span.low() <= number <= span.high()))
+  wanted = if spans.is_empty() { "2 3 4 5" } else { named.map(number => "{number}").join(" ") }
+  scenarios.run(print_order, autostart: false, () => {
+    expect run_command(spans.map(span => span.option()).join(" ")).stdout.cut('\n').0 == wanted
+  })
+}
+
+test "a wrong list of times tables exits with 2, wherever it comes" with scenarios {
+  var lists: List<Str> = ["2", "3-5", "7,8"]
+  lists[each(0..3)] = each("0", "41", "5-2", "2,", "two")
+  scenarios.run(print_order, autostart: false, () => {
+    refusal = run_command(lists.map(list => "-t {list}").join(" "))
+    expect refusal.exit_code == 2 and refusal.stdout == ""
+  })
+}
+
+test "for the other options, the last wins" with scenarios {
+  scenarios.run(print_order, autostart: false, () => {
+    run = run_command("--up-to 5 -s 8x8 -l easy --seed 1 --up-to 9 -s 7x6 -l hard --seed 2")
+    expect run.stdout == "2 3 4 5\n-t 2-5 --up-to 9 -s 7x6 -l hard --seed 2\n"
+  })
 }
