@@ -26,6 +26,8 @@ squares print at 4 mm, and the key's smallest labels are in type of just under 4
 | `-o`, `--out` | the folder to save in | this one |
 | `--replace` | replace any sheets there that have the same hall number | keep them |
 
+Repeated `-t` options add up, so `-t 2 -t 7` is `-t 2,7`. For any other option, the last one wins.
+
 If the folder has a file by the name of either sheet, and it differs in any way from what the run
 would save there, nothing is saved unless you say `--replace`. That includes a sheet that you edited,
 or that an earlier version drew. A sheet that's identical is left as it is.

@@ -7,13 +7,13 @@ import ./maker { Order, Side }
 // Makes a puzzle in which pupils divide a banquet hall into tables, and saves a worksheet and a
 // key.
 pub data Options {
-  tables: TimesTables?,    // times tables, such as 7 or 2-5,10 (default: 2-5)
+  tables: List<TimesTables>,  // times tables, such as 7 or 2-5,10, which add up (default: 2-5)
   up_to: Multiplier = 12,  // where each times table ends
-  size: RoomSize?,         // the most squares across and down (default: to suit the times tables)
+  size: RoomSize?,  // the most squares across and down (default: to suit the times tables)
   level: Level = :medium,  // how much there is to eliminate
-  seed: Int?,              // the same seed and options make the same puzzle (default: random)
-  out: cli.File?,          // the folder to save in (default: this one)
-  replace: Bool,           // replace any sheets there that have the same hall number
+  seed: Int?,  // the same seed and options make the same puzzle (default: random)
+  out: cli.File?,  // the folder to save in (default: this one)
+  replace: Bool,  // replace any sheets there that have the same hall number
 }
 
 pub Options is cli.Cli {
@@ -68,7 +68,8 @@ pub RoomSize is FromText {
 }
 
 pub fn Options.order(self, seed: Int) -> Order {
-  times_tables: List<Int> = if @tables is some(chosen) { chosen.numbers } else { [2, 3, 4, 5] }
+  chosen = Set.of(@tables.flat_map(list => list.numbers)).keys().sorted()
+  times_tables: List<Int> = if chosen.is_empty() { [2, 3, 4, 5] } else { chosen }
   lesson = Lesson { times_tables, up_to: @up_to }
   side = maker.usual_side(lesson)
   size = @size else RoomSize { width: side, height: side }

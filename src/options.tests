@@ -19,7 +19,7 @@ test "reads a size from 6x6 to 40x40" {
 
 test "each option reaches the order" {
   chosen = Options {
-    tables: TimesTables.read("3,7"),
+    tables: [TimesTables { numbers: [3, 7] }],
     up_to: 9,
     size: RoomSize.read("11x13"),
     level: :hard,
