@@ -23,6 +23,31 @@ test "describes the puzzle that it made" with scenarios {
   })
 }
 
+test "says which times tables are missing, and still saves the puzzle" with scenarios {
+  with_tool(() => {
+    one_missing = """
+      Hall 1: 9 tables, 1 pillar, 2 alcoves and 1 pinwheel
+      Level: medium, with 3 factor pairs and 24 positions to eliminate
+      Missing times table: 12
+      Saved hall-1-key.svg
+      Saved hall-1-worksheet.svg
+
+      """
+    expect run_command("-t 2,12 -s 8x8 --seed 1") == CommandResult { stdout: one_missing }
+    expect read_file("hall-1-worksheet.svg") is some(svg) and svg.contains(">Times tables 2, 12 ·")
+
+    three_missing = """
+      Hall 28: 9 tables, 1 pillar, 1 alcove and 1 pinwheel
+      Level: medium, with 3 factor pairs and 25 positions to eliminate
+      Missing times tables: 7, 8, 9
+      Saved hall-28-key.svg
+      Saved hall-28-worksheet.svg
+
+      """
+    expect run_command("-t 2-9 -s 8x8 --seed 28") == CommandResult { stdout: three_missing }
+  })
+}
+
 test "a wrong option exits with 2" with scenarios {
   with_tool(() => {
     for option in ["--tables 0", "--size 5x5", "--level tricky", "--up-to 0", "--seed x"] {
