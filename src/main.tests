@@ -188,6 +188,34 @@ test "the saved sheets keep every rule, by the book" (
   })
 }
 
+test "the summary names just the chosen times tables that the saved key lacks" with scenarios {
+  set_time_limit(120s)
+  chosen = each("2,3", "6,2,3", "12,3,2", "2,3,4,5,6,7,8,9", "40,7,1,5,2,3")
+  up_to = each(4, 5, 6, 12)
+  seed = each(1..=5)
+  with_tool(() => {
+    run = run_command("-t {chosen} --up-to {up_to} -s 9x9 --seed {seed}")
+    expect run.exit_code == 0
+    answer_key = read_file("hall-{seed}-key.svg") else panic("it was saved")
+    var lacking = numbers_in(chosen.replace(",", " ")).sorted()
+    for cloth in read_back.elements(answer_key, "table") {
+      rect = read_back.rect_of(cloth)
+      if rect.height() <= up_to { lacking.retain(number => number != rect.width()) }
+      if rect.width() <= up_to { lacking.retain(number => number != rect.height()) }
+    }
+
+    listed = lacking.map(number => "{number}").join(", ")
+    warning = match lacking.size {
+      0 => ""
+      1 => "Missing times table: {listed}\n"
+      else => "Missing times tables: {listed}\n"
+    }
+
+    expect run.stdout.cut_text(" to eliminate\n").1
+      == "{warning}Saved hall-{seed}-key.svg\nSaved hall-{seed}-worksheet.svg\n"
+  })
+}
+
 fn numbers_in(text: Str) -> List<Int> { text.words().filter_map(word => word.to_int()) }
 
 test "a second puzzle with the same number is refused, until it's told to replace" with scenarios {
