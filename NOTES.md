@@ -13,6 +13,7 @@ None.
 7. The worksheet shows the same puzzle as its key, and gives none of the answer away.
 8. Without `--replace`, no run changes or removes what's in a sheet that the teacher already has.
 9. A worksheet is never left beside another puzzle's key.
+10. The summary names exactly the chosen times tables that the puzzle lacks.
 
 ## Other rules
 - A table's shape, and not only its area, comes from a chosen times table. With only the 12 times
@@ -32,7 +33,8 @@ None.
   about 30 by 30.
 - A puzzle can be solved by elimination alone. One that needs a guess is treated as ambiguous.
 - No table is a single square, even in the 1 times table.
-- The tiler favors using every chosen times table, but some may be missing.
+- The tiler favors using every chosen times table, but some may be missing. The sheets' heading
+  still names them all.
 - A side is at most 40 squares so that the sheet can be read, and so a times table is at most 40.
 - A label names the times table first, as in 7 × 4, and adds "= 28" where there's space.
 - A sheet is 181 by 253.4 mm on any paper, at the top of the page and centered across it.

@@ -28,6 +28,10 @@ squares print at 4 mm, and the key's smallest labels are in type of just under 4
 
 Repeated `-t` options add up, so `-t 2 -t 7` is `-t 2,7`. For any other option, the last one wins.
 
+A puzzle may lack some of the times tables that you chose. It's still saved, and the summary lists
+them in a line such as `Missing times tables: 7, 8, 9`. A times table is present if some table has it
+as one side, and no more than `--up-to` as the other, so a 2 by 6 table serves the twos and the sixes.
+
 If the folder has a file by the name of either sheet, and it differs in any way from what the run
 would save there, nothing is saved unless you say `--replace`. That includes a sheet that you edited,
 or that an earlier version drew. A sheet that's identical is left as it is.
@@ -74,6 +78,8 @@ a check fails. **It's proved that in any puzzle that passes those checks:**
 **It's also proved that:**
 - Without `--replace`, a run removes no file, and saves only by a call that refuses a name that's
   taken.
+- The list of missing times tables has just the chosen ones that no table serves. That the summary
+  prints it for the saved puzzle, in rising order, is only tested.
 - Nothing is printed before a sheet is saved, so a closed pipe can't lose one.
 
 **Only tested:**

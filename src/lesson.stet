@@ -29,6 +29,22 @@ pub fn Lesson.fact_for(self, rect: Rect) -> Fact? {
 
 pub fn Lesson.allows(self, rect: Rect) -> Bool { @fact_for(rect) is not none }
 
+// The times tables that none of `tables` is a fact from. A table may serve two, whatever its label.
+pub fn Lesson.missing_from(self, tables: [Rect]) -> List<Int> {
+  claim every number: Int {
+    result.has(number)
+      == (@times_tables.has(number) and every rect in tables {
+        not (rect.right - rect.left == number and 1 <= rect.bottom - rect.top <= @up_to)
+          and not (rect.bottom - rect.top == number and 1 <= rect.right - rect.left <= @up_to)
+      })
+  }
+
+  @times_tables.filter(number => {
+    alone = Lesson { times_tables: [number], up_to: @up_to }
+    not tables.any(rect => alone.allows(rect))
+  })
+}
+
 // Lists the times tables, with each run of three or more cut down to its ends and `link`.
 pub fn Lesson.runs(self, link: Str) -> List<Text> {
   var parts = List<Text>(), start = 0

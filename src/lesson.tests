@@ -14,6 +14,13 @@ test "the right area in a shape from another times table isn't allowed" {
   expect not sevens().allows(Rect(0, 0, 14, 2))
 }
 
+test "a table serves both its sides' times tables, if they run far enough" {
+  two_by_six = each(Rect(0, 0, 2, 6), Rect(3, 1, 6, 2))
+  expect Lesson { times_tables: [2, 6], up_to: 6 }.missing_from([two_by_six]) == []
+  expect Lesson { times_tables: [2, 6], up_to: 5 }.missing_from([two_by_six]) == [2]
+  expect Lesson { times_tables: [2, 3, 4, 12], up_to: 12 }.missing_from([two_by_six]) == [3, 4, 12]
+}
+
 test "long runs of times tables are shortened" {
   expect Lesson { times_tables: [2, 3, 4, 5, 7, 9, 10], up_to: 12 }.runs("-")
     == ["2-5", "7", "9", "10"]

@@ -124,6 +124,12 @@ fn main() -> u8 {
 
   Console.print("Hall {order.seed}: {made.census()}")
   Console.print("Level: {grade.of(made.plan).describe()}")
+  missing = order.lesson.missing_from(made.key)
+  if not missing.is_empty() {
+    noun = if missing.size == 1 { "table" } else { "tables" }
+    Console.print("Missing times {noun}: {missing.map(number => "{number}").join(", ")}")
+  }
+
   Console.print("Saved {key_name(order)}")
   Console.print("Saved {worksheet_name(order)}")
   0
