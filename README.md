@@ -29,12 +29,13 @@ squares print at 4 mm, and the key's smallest labels are in type of just under 4
 Repeated `-t` options add up, so `-t 2 -t 7` is `-t 2,7`. For any other option, the last one wins.
 
 A puzzle may lack some of the times tables that you chose. It's still saved, and the summary lists
-them in a line such as `Missing times tables: 7, 8, 9`. A times table is present if some table has it
-as one side, and no more than `--up-to` as the other, so a 2 by 6 table serves the twos and the sixes.
+them in a line such as `Missing times tables: 7, 8, 9`. A times table is present if some table has
+it as one side, and no more than `--up-to` as the other, so a 2 by 6 table serves the twos and the
+sixes.
 
 If the folder has a file by the name of either sheet, and it differs in any way from what the run
-would save there, nothing is saved unless you say `--replace`. That includes a sheet that you edited,
-or that an earlier version drew. A sheet that's identical is left as it is.
+would save there, nothing is saved unless you say `--replace`. That includes a sheet that you
+edited, or that an earlier version drew. A sheet that's identical is left as it is.
 
 Most puzzles take under a second, and one large times table alone takes a few seconds. A large room
 can take half a minute, and may come out smaller than `--size`. A times table from 13 to 21 alone
@@ -90,7 +91,8 @@ a check fails. **It's proved that in any puzzle that passes those checks:**
 - What's on the sheets: the floor, walls, pillars, numbers, labels, colors, wording and hall number.
   The tests read a saved worksheet back, solve it by brute force, and compare it with the saved key.
   One pair of sheets, in src/golden, was checked by eye and has to come out the same.
-- That a sheet prints on one page, with nothing cut off and no text overlapping. test/print.py prints
-  six pairs from Chromium, if that's installed. No other browser has been tried.
-- That a run saves neither sheet if one that differs is there, and both if none is.
+- That a sheet prints on one page, with nothing cut off and no text overlapping. test/print.py
+  prints six pairs from Chromium, if that's installed. No other browser has been tried.
+- That without `--replace`, a run saves neither sheet if one that differs is there, and otherwise
+  leaves both.
 - That a failed save, a crash or a second run never leaves a worksheet beside another puzzle's key.
