@@ -6,14 +6,21 @@ None.
 ## Rules that must always hold
 1. The tables in the key cover every floor square exactly once, and never a pillar or a wall.
 2. Every table holds exactly one number, which is its area.
-3. The key is the only answer, so a pupil who follows the rules is never marked wrong.
-4. Every table is a fact from the times tables that the teacher chose, and the key labels it so.
+3. The key is the only answer, even with shapes that the teacher didn't choose, so a pupil who
+   follows the rules is never marked wrong.
+4. Every table has a chosen times table as one side, and from `--from` to `--up-to` as the other,
+   and the key labels it that way round.
 5. Every room has a pillar, an alcove and a pinwheel.
 6. The puzzle is as hard as the teacher asked for.
-7. The worksheet shows the same puzzle as its key, and gives none of the answer away.
+7. The worksheet shows the same puzzle as its key, and gives none of the answer away. It neither
+   names nor marks the facts, and doesn't mention `--from`.
 8. Without `--replace`, no run changes or removes what's in a sheet that the teacher already has.
 9. A worksheet is never left beside another puzzle's key.
 10. The summary names exactly the chosen times tables that the puzzle lacks.
+11. A saved puzzle has a table in the shape of each fact in `--facts`, either way round.
+12. The key marks every table that is one of those facts, and no other.
+13. An order with no `--facts`, and with `--from` at 1, prints and saves just what it did before
+    there were such options.
 
 ## Other rules
 - A table's shape, and not only its area, comes from a chosen times table. With only the 12 times
@@ -30,7 +37,7 @@ None.
   the room may be lopsided or smaller than `--size`.
 - A smaller room is better than a long wait. If a room that's larger than usual keeps failing,
   smaller ones are tried, down to the usual number of squares. So `-t 7 -s 40x40` may give a room of
-  about 30 by 30.
+  about 30 by 30. The usual size allows for `--from` and the facts.
 - A puzzle can be solved by elimination alone. One that needs a guess is treated as ambiguous.
 - No table is a single square, even in the 1 times table.
 - The tiler favors using every chosen times table, but some may be missing. The sheets' heading
