@@ -1,21 +1,23 @@
 // The times tables that the teacher chose, and the shapes of table that they allow.
 import ./geometry { Rect }
 
+pub type Multiplier = Int where it >= 1
+
 // A multiplication from a times table, such as 7 × 4 from the 7 times table.
 pub data Fact { times_table: Int, multiplier: Int }
 
-// Each of the `times_tables` runs from × 1 to × `up_to`.
-pub data Lesson { times_tables: List<Int>, up_to: Int }
+// Each of the `times_tables` runs from × `from` to × `up_to`.
+pub data Lesson { times_tables: List<Int>, from: Multiplier = 1, up_to: Int }
 
 pub fn Lesson.teaches(self, fact: Fact) -> Bool {
-  @times_tables.has(fact.times_table) and 1 <= fact.multiplier <= @up_to
+  @times_tables.has(fact.times_table) and @from <= fact.multiplier <= @up_to
 }
 
 // Returns the multiplication that labels a table, or none if the lesson has no such fact.
 pub fn Lesson.fact_for(self, rect: Rect) -> Fact? {
   claim if result is some(fact) {
     @times_tables.has(fact.times_table)
-      and 1 <= fact.multiplier <= @up_to
+      and @from <= fact.multiplier <= @up_to
       and fact.times_table * fact.multiplier == rect.area()
       and (fact.times_table == rect.width() or fact.times_table == rect.height())
   }
@@ -34,13 +36,13 @@ pub fn Lesson.missing_from(self, tables: [Rect]) -> List<Int> {
   claim every number: Int {
     result.has(number)
       == (@times_tables.has(number) and every rect in tables {
-        not (rect.right - rect.left == number and 1 <= rect.bottom - rect.top <= @up_to)
-          and not (rect.bottom - rect.top == number and 1 <= rect.right - rect.left <= @up_to)
+        not (rect.right - rect.left == number and @from <= rect.bottom - rect.top <= @up_to)
+          and not (rect.bottom - rect.top == number and @from <= rect.right - rect.left <= @up_to)
       })
   }
 
   @times_tables.filter(number => {
-    alone = Lesson { times_tables: [number], up_to: @up_to }
+    alone = Lesson { ..self, times_tables: [number] }
     not tables.any(rect => alone.allows(rect))
   })
 }

@@ -21,6 +21,19 @@ test "a table serves both its sides' times tables, if they run far enough" {
   expect Lesson { times_tables: [2, 3, 4, 12], up_to: 12 }.missing_from([two_by_six]) == [3, 4, 12]
 }
 
+test "a times table that starts later has no table before its start" {
+  later = Lesson { ..sevens(), from: 3 }
+  expect later.allows(Rect(0, 0, 7, 3)) and later.allows(Rect(0, 0, 3, 7))
+  expect not later.allows(Rect(0, 0, 7, 2)) and not later.allows(Rect(0, 0, 2, 7))
+}
+
+test "from × 3, a 2 by 6 table is 2 × 6, and serves the twos and not the sixes" {
+  two_by_six = each(Rect(0, 0, 2, 6), Rect(3, 1, 6, 2))
+  later = Lesson { times_tables: [2, 3, 4, 5, 6], from: 3, up_to: 12 }
+  expect later.fact_for(two_by_six) == Fact { times_table: 2, multiplier: 6 }
+  expect later.missing_from([two_by_six]) == [3, 4, 5, 6]
+}
+
 test "long runs of times tables are shortened" {
   expect Lesson { times_tables: [2, 3, 4, 5, 7, 9, 10], up_to: 12 }.runs("-")
     == ["2-5", "7", "9", "10"]

@@ -19,6 +19,9 @@ test "describes the puzzle that it made" with scenarios {
 
       """
     expect run_command("--seed 1") == CommandResult { stdout }
+
+    // This would be refused if either sheet differed by a byte.
+    expect run_command("--from 3 --from 1 --seed 1") == CommandResult { stdout }
     expect run_command("-t 2,5 --up-to 5 -s 9x8 -l easy --seed 2").stdout.contains("Level: easy")
   })
 }
@@ -124,6 +127,26 @@ test "the key is the worksheet's only answer, labeled from the chosen times tabl
       expect numbers[..2].sorted() == [rect.width(), rect.height()].sorted()
       expect numbers[2..].all(product => product == rect.area())
     }
+  })
+}
+
+test "with --from, every table is labeled from there on, and the worksheet doesn't say so"
+    with scenarios {
+  seed = each(1..=3)
+  with_tool(() => {
+    expect run_command("-t 2-6 --from 3 --up-to 7 --seed {seed}").exit_code == 0
+    answer_key = read_file("hall-{seed}-key.svg") else panic("it was saved")
+    labels = read_back.elements(answer_key, "label")
+    for cloth in read_back.elements(answer_key, "table") {
+      rect = read_back.rect_of(cloth)
+      label = labels.first_where(text => rect.covers(read_back.square_of(text)))
+        else panic("it's labeled")
+      numbers = numbers_in(read_back.content(label))
+      expect 2 <= numbers[0] <= 6 and 3 <= numbers[1] <= 7
+      expect numbers[..2].sorted() == [rect.width(), rect.height()].sorted()
+    }
+
+    expect read_file("hall-{seed}-worksheet.svg") is some(svg) and not svg.contains("from")
   })
 }
 

@@ -32,7 +32,8 @@ pub data Order { lesson: Lesson, width: Side, height: Side, level: Level, seed: 
 // The options that place this order.
 pub fn Order.command(self) -> Text {
   tables = @lesson.runs("-").join(",")
-  "-t {tables} --up-to {@lesson.up_to} -s {@width}x{@height} -l {@level.name} --seed {@seed}"
+  from = if @lesson.from == 1 { "" } else { " --from {@lesson.from}" }
+  "-t {tables}{from} --up-to {@lesson.up_to} -s {@width}x{@height} -l {@level.name} --seed {@seed}"
 }
 
 pub type GaveUp = cannot_tile | cannot_reach_level

@@ -1,20 +1,21 @@
 // The command line.
 import cli
 import ./grade { Level }
-import ./lesson { Lesson }
+import ./lesson { Lesson, Multiplier }
 import ./maker { Order, Side }
 
 // Makes a puzzle in which pupils divide a banquet hall into tables, and saves a worksheet and a
 // key.
 pub data Options {
   tables: List<TimesTables>,  // times tables, such as 7 or 2-5,10, which add up (default: 2-5)
+  from: Multiplier = 1,  // where each times table starts
   up_to: Multiplier = 12,  // where each times table ends
   size: RoomSize?,  // the most squares across and down (default: to suit the times tables)
   level: Level = :medium,  // how much there is to eliminate
   seed: Int?,  // the same seed and options make the same puzzle (default: random)
   out: cli.File?,  // the folder to save in (default: this one)
   replace: Bool,  // replace any sheets there that have the same hall number
-}
+} where from <= up_to, "--from is above --up-to"
 
 pub Options is cli.Cli {
   tables as "-t --tables LIST",
@@ -22,8 +23,6 @@ pub Options is cli.Cli {
   level as "-l --level",
   out as "-o --out FOLDER"
 }
-
-type Multiplier = Int where it >= 1
 
 // In rising order, without repeats.
 pub type TimesTables { numbers: List<Int> }
@@ -70,7 +69,7 @@ pub RoomSize is FromText {
 pub fn Options.order(self, seed: Int) -> Order {
   chosen = Set.of(@tables.flat_map(list => list.numbers)).keys().sorted()
   times_tables: List<Int> = if chosen.is_empty() { [2, 3, 4, 5] } else { chosen }
-  lesson = Lesson { times_tables, up_to: @up_to }
+  lesson = Lesson { times_tables, from: @from, up_to: @up_to }
   side = maker.usual_side(lesson)
   size = @size else RoomSize { width: side, height: side }
   Order { lesson, width: size.width, height: size.height, level: @level, seed }

@@ -20,6 +20,7 @@ test "reads a size from 6x6 to 40x40" {
 test "each option reaches the order" {
   chosen = Options {
     tables: [TimesTables { numbers: [3, 7] }],
+    from: 4,
     up_to: 9,
     size: RoomSize.read("11x13"),
     level: :hard,
@@ -28,7 +29,7 @@ test "each option reaches the order" {
     replace: false,
   }
 
-  lesson = Lesson { times_tables: [3, 7], up_to: 9 }
+  lesson = Lesson { times_tables: [3, 7], from: 4, up_to: 9 }
   expect chosen.order(5) == Order { lesson, width: 11, height: 13, level: :hard, seed: 5 }
 }
 
@@ -83,5 +84,21 @@ test "for the other options, the last wins" with scenarios {
   scenarios.run(print_order, autostart: false, () => {
     run = run_command("--up-to 5 -s 8x8 -l easy --seed 1 --up-to 9 -s 7x6 -l hard --seed 2")
     expect run.stdout == "2 3 4 5\n-t 2-5 --up-to 9 -s 7x6 -l hard --seed 2\n"
+  })
+}
+
+test "the last --from wins, and is given in the key's options unless it's 1" with scenarios {
+  scenarios.run(print_order, autostart: false, () => {
+    expect run_command("--from 13 --from 12 -s 8x8").stdout
+      == "2 3 4 5\n-t 2-5 --from 12 --up-to 12 -s 8x8 -l medium --seed 0\n"
+    expect run_command("--from 3 --from 1") == run_command("")
+  })
+}
+
+test "a --from below 1 or above --up-to exits with 2, and is named" with scenarios {
+  options = each("--from 0", "--from -1", "--from x", "--from 13", "-t 6-9 --from 7 --up-to 6")
+  scenarios.run(print_order, autostart: false, () => {
+    refusal = run_command(options)
+    expect refusal.exit_code == 2 and refusal.stdout == "" and refusal.stderr.contains("--from")
   })
 }

@@ -26,15 +26,15 @@ pub type Puzzle {
       every rect: Rect { answer.has(rect) == @key.has(rect) }
     }
   }
-  // Every table is a fact from a chosen times table.
+  // Every table is a fact from a chosen times table, between its start and its end.
   claim every rect in @key {
     is_in_lesson(@lesson, rect.right - rect.left, rect.bottom - rect.top)
   }
 
 spec fn is_in_lesson(lesson: Lesson, width: Int, height: Int) -> Bool {
   any times_table in lesson.times_tables {
-    (width == times_table and 1 <= height <= lesson.up_to)
-      or (height == times_table and 1 <= width <= lesson.up_to)
+    (width == times_table and lesson.from <= height <= lesson.up_to)
+      or (height == times_table and lesson.from <= width <= lesson.up_to)
   }
 }
 

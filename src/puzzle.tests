@@ -38,3 +38,8 @@ test "refuses a number that's on no table" {
 test "refuses a table from another times table" {
   expect Puzzle.checked(pinwheel_plan(), pinwheel_key(), lesson_of([3])) is none
 }
+
+test "refuses a table from before the start of its times table" {
+  lesson = Lesson { ..lesson_of([2, 3]), from: 2 }
+  expect Puzzle.checked(pinwheel_plan(), pinwheel_key(), lesson) is none
+}
