@@ -57,9 +57,10 @@ claim never uses files except [
 
 fn advice(order: Order, reason: GaveUp) -> Text {
   size = "{order.width}x{order.height}"
+  easier = if order.lesson.from > 1 { " or a lower --from" } else { "" }
   match reason {
-    :cannot_tile => "found no {size} hall with a pillar, an alcove and a pinwheel for these times tables. Try another --size, or add a smaller times table."
-    :cannot_reach_level => "found no {order.level.name} puzzle for these times tables in a {size} hall. Try another --level or --size."
+    :cannot_tile => "found no {size} hall with a pillar, an alcove and a pinwheel for these times tables. Try another --size{easier}, or add a smaller times table."
+    :cannot_reach_level => "found no {order.level.name} puzzle for these times tables in a {size} hall. Try another --level or --size{easier}."
   }
 }
 

@@ -86,6 +86,15 @@ test "a puzzle that can't be made exits with 1, and says what to try" with scena
   })
 }
 
+test "a --from that no room can hold exits with 1, and says to lower it" with scenarios {
+  from = each(41, Int.max_value())
+  with_tool(() => {
+    refusal = run_command("--from {from} --up-to {from}")
+    expect refusal.exit_code == 1 and refusal.stdout == ""
+    expect refusal.stderr.contains("a lower --from")
+  })
+}
+
 test "saves a worksheet that has one answer, in a folder that it makes" with scenarios {
   with_tool(() => {
     expect run_command("--seed 3 --out class/monday").exit_code == 0

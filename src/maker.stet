@@ -41,7 +41,11 @@ pub type GaveUp = cannot_tile | cannot_reach_level
 // A size that leaves space for a pinwheel of middling tables, and for the largest times table.
 pub fn usual_side(lesson: Lesson) -> Side {
   largest = lesson.times_tables.max() else panic("a lesson has a times table")
-  max(2 * middling(lesson) + 6, largest + 3).clamp(14, max_side)
+
+  // The later the times tables start, the larger their first tables are.
+  first = min(lesson.from, max_side)
+  (short, long) = (min(middling(lesson), first), max(middling(lesson), first))
+  max(2 * long + short + 5, largest + 3).clamp(14, max_side)
 }
 
 fn middling(lesson: Lesson) -> Int { lesson.times_tables.sum() / lesson.times_tables.size }

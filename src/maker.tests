@@ -3,7 +3,10 @@ import ./by_the_book
 import ./geometry { Rect }
 
 fn usual_order(times_tables: List<Int>, level: Level, seed: Int) -> Order {
-  lesson = Lesson { times_tables, up_to: 12 }
+  usual_order_for(Lesson { times_tables, up_to: 12 }, level, seed)
+}
+
+fn usual_order_for(lesson: Lesson, level: Level, seed: Int) -> Order {
   Order { lesson, width: usual_side(lesson), height: usual_side(lesson), level, seed }
 }
 
@@ -11,7 +14,7 @@ fn expect_every_rule(order: Order, made: Puzzle) {
   expect brute_force.answers(made.plan).map(answer => Set.of(answer)) == [Set.of(made.key)]
   for clue in made.plan.clues {
     expect order.lesson.times_tables.any(
-      each => clue.area % each == 0 and clue.area / each <= order.lesson.up_to
+      each => clue.area % each == 0 and order.lesson.from <= clue.area / each <= order.lesson.up_to
     )
   }
 
@@ -36,6 +39,17 @@ test "puzzles for mixed times tables keep every rule" {
 test "puzzles for one times table keep every rule" {
   set_time_limit(120s)
   order = usual_order([each(1, 2, 3, 4, 7)], each(Level.all), 1)
+  expect_every_rule(order, make(order))
+}
+
+test "the usual room is large enough for times tables that start late" {
+  set_time_limit(120s)
+  lesson = each(
+    Lesson { times_tables: [6, 7, 8, 9], from: 3, up_to: 12 },
+    Lesson { times_tables: [2, 3, 4, 5], from: 8, up_to: 12 },
+  )
+
+  order = usual_order_for(lesson, each(Level.all), 1)
   expect_every_rule(order, make(order))
 }
 
