@@ -6,8 +6,28 @@ pub type Multiplier = Int where it >= 1
 // A multiplication from a times table, such as 7 × 4 from the 7 times table.
 pub data Fact { times_table: Int, multiplier: Int }
 
-// Each of the `times_tables` runs from × `from` to × `up_to`.
-pub data Lesson { times_tables: List<Int>, from: Multiplier = 1, up_to: Int }
+// A fact that's the same either way round, as 7 × 8 and 8 × 7 are.
+pub data FactorPair { smaller: Int, larger: Int }
+
+pub fn FactorPair.new(a: Int, b: Int) -> FactorPair {
+  FactorPair { smaller: min(a, b), larger: max(a, b) }
+}
+
+pub fn FactorPair.area(self) -> Int { @smaller * @larger }
+
+pub fn FactorPair.is_shape_of(self, rect: Rect) -> Bool {
+  (rect.width() == @smaller and rect.height() == @larger)
+    or (rect.width() == @larger and rect.height() == @smaller)
+}
+
+// Each of the `times_tables` runs from × `from` to × `up_to`. A puzzle has to have a table for each
+// of the `facts`, which are in rising order, without repeats.
+pub data Lesson {
+  times_tables: List<Int>,
+  from: Multiplier = 1,
+  up_to: Int,
+  facts: List<FactorPair> = [],
+}
 
 pub fn Lesson.teaches(self, fact: Fact) -> Bool {
   @times_tables.has(fact.times_table) and @from <= fact.multiplier <= @up_to
@@ -31,6 +51,10 @@ pub fn Lesson.fact_for(self, rect: Rect) -> Fact? {
 
 pub fn Lesson.allows(self, rect: Rect) -> Bool { @fact_for(rect) is not none }
 
+pub fn Lesson.has_every_fact_in(self, tables: [Rect]) -> Bool {
+  @facts.all(fact => tables.any(rect => fact.is_shape_of(rect)))
+}
+
 // The times tables that none of `tables` is a fact from. A table may serve two, whatever its label.
 pub fn Lesson.missing_from(self, tables: [Rect]) -> List<Int> {
   claim every number: Int {
@@ -42,7 +66,7 @@ pub fn Lesson.missing_from(self, tables: [Rect]) -> List<Int> {
   }
 
   @times_tables.filter(number => {
-    alone = Lesson { ..self, times_tables: [number] }
+    alone = Lesson { times_tables: [number], from: @from, up_to: @up_to }
     not tables.any(rect => alone.allows(rect))
   })
 }

@@ -38,3 +38,10 @@ test "long runs of times tables are shortened" {
   expect Lesson { times_tables: [2, 3, 4, 5, 7, 9, 10], up_to: 12 }.runs("-")
     == ["2-5", "7", "9", "10"]
 }
+
+test "a fact is the shape of a table either way round, and not of another with its area" {
+  expect FactorPair(8, 3) == FactorPair(3, 8)
+  expect FactorPair(3, 8).is_shape_of(each(Rect(1, 2, 3, 8), Rect(1, 2, 8, 3)))
+  expect not FactorPair(3, 8)
+    .is_shape_of(each(Rect(0, 0, 4, 6), Rect(0, 0, 3, 3), Rect(0, 0, 8, 8)))
+}

@@ -30,6 +30,13 @@ pub type Puzzle {
   claim every rect in @key {
     is_in_lesson(@lesson, rect.right - rect.left, rect.bottom - rect.top)
   }
+  // Every fact that was asked for is the shape of a table, one way round or the other.
+  claim every fact in @lesson.facts {
+    any rect in @key {
+      (rect.right - rect.left == fact.smaller and rect.bottom - rect.top == fact.larger)
+        or (rect.right - rect.left == fact.larger and rect.bottom - rect.top == fact.smaller)
+    }
+  }
 
 spec fn is_in_lesson(lesson: Lesson, width: Int, height: Int) -> Bool {
   any times_table in lesson.times_tables {
@@ -46,6 +53,7 @@ pub fn Puzzle.checked(plan: Plan, key: List<Rect>, lesson: Lesson) -> Puzzle? {
 
   if not plan.clues.all(clue => plan.room.is_floor(clue.square)) { return none }
   if not plan.is_divided_by(key) or not key.all(rect => lesson.allows(rect)) { return none }
+  if not lesson.has_every_fact_in(key) { return none }
   if not solver.surviving_positions(plan).all(position => key.has(position)) { return none }
 
   prove every answer: List<Rect> {

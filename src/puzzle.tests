@@ -1,3 +1,4 @@
+import ./lesson { FactorPair }
 import ./pictures { plan_of, tables_of }
 import ./plan { Clue }
 
@@ -42,4 +43,11 @@ test "refuses a table from another times table" {
 test "refuses a table from before the start of its times table" {
   lesson = Lesson { ..lesson_of([2, 3]), from: 2 }
   expect Puzzle.checked(pinwheel_plan(), pinwheel_key(), lesson) is none
+}
+
+test "refuses a key that lacks a fact, even if a table has its area" {
+  has_them = Lesson { ..lesson_of([1, 2, 3]), facts: [FactorPair(1, 3), FactorPair(2, 2)] }
+  expect Puzzle.checked(pinwheel_plan(), pinwheel_key(), has_them) is not none
+  lacks_one = Lesson { ..has_them, facts: [FactorPair(1, 3), FactorPair(1, 4)] }
+  expect Puzzle.checked(pinwheel_plan(), pinwheel_key(), lacks_one) is none
 }
