@@ -1,7 +1,7 @@
 // A partly tiled floor. It keeps a running cost for how poor a puzzle it would make, and can undo
 // a trial.
 import ./geometry { Grid, Rect, Square }
-import ./lesson { Lesson }
+import ./lesson { FactorPair, Lesson }
 
 // The costs are matters of taste, tuned by looking at worksheets. No rule depends on them.
 const gap_cost = 5   // at each of an uncovered square's four corners
@@ -12,6 +12,9 @@ const strip_cost = 24  // A table that's one square wide teaches little.
 const tiny_cost = 12
 const repeat_cost = 60
 const times_table_reward = 40  // for each of the chosen times tables that appears
+
+// for each square of a fact that was asked for, and only for its first table
+const fact_reward = 60
 
 type Spot = solid | gap | covered(Rect)
 type Change = placed(Rect) | lifted(Rect)
@@ -24,6 +27,7 @@ pub type Layout {
   pub readonly cost: Int = 0,
   count_by_area: Map<Int, Int> = Map(),
   count_by_times_table: Map<Int, Int> = Map(),
+  count_by_fact: Map<Int, Int> = Map(),  // by its place in the lesson's list
   trial: List<Change> = [],
 }
 
@@ -56,6 +60,16 @@ pub fn Layout.tables(self) -> List<Rect> {
     rect = try @table_at(square)
     if rect.left == square.x and rect.top == square.y { rect } else { none }
   })
+}
+
+// The facts that were asked for, and have no table yet.
+pub fn Layout.missing_facts(self) -> List<FactorPair> {
+  var missing = List<FactorPair>()
+  for at, fact in @lesson.facts {
+    if (@count_by_fact.get(at) else 0) == 0 { missing.push(fact) }
+  }
+
+  missing
 }
 
 // The tables that stand where `rect` would, or none if a wall or a pillar is in the way.
@@ -110,6 +124,10 @@ fn Layout.apply(edit self, change: Change) {
   same_times_table = count_others(edit @count_by_times_table, fact.times_table, step)
   @cost += step * @table_cost(rect, same_area)
   if same_times_table == 0 { @cost -= step * times_table_reward }
+  if @lesson.facts.find_where(wanted => wanted.is_shape_of(rect)) is some(at)
+      and count_others(edit @count_by_fact, at, step) == 0 {
+    @cost -= step * fact_reward * rect.area()
+  }
 }
 
 // Adds or removes one, and returns how many there are apart from that one.

@@ -5,7 +5,8 @@ type Step = put(Place, Place, Length, Length) | keep | undo
 fn empty_layout() -> Layout {
   var floor = Grid.filled(7, 7, true)
   floor.fill(Rect(5, 5, 1, 1), false)
-  Layout(floor, Lesson { times_tables: [1, 2, 3], up_to: 12 })
+  facts = [FactorPair(2, 2), FactorPair(2, 3)]
+  Layout(floor, Lesson { times_tables: [1, 2, 3], up_to: 12, facts })
 }
 
 fn layout_of(tables: [Rect]) -> Layout {
@@ -38,6 +39,10 @@ test "the tables and the cost don't depend on the trials that led to them" (step
 
     expect layout.tables() == tables.sorted_by(rect => (rect.top, rect.left))
     expect layout.cost == layout_of(layout.tables()).cost
+
+    // No other shape here has the area of either fact.
+    expect layout.missing_facts().map(fact => fact.area())
+      == [4, 6].filter(area => tables.all(rect => rect.area() != area))
   }
 }
 

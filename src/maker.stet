@@ -38,14 +38,20 @@ pub fn Order.command(self) -> Text {
 
 pub type GaveUp = cannot_tile | cannot_reach_level
 
-// A size that leaves space for a pinwheel of middling tables, and for the largest times table.
+// A size that leaves space for a pinwheel of middling tables, for the largest times table and for
+// the facts.
 pub fn usual_side(lesson: Lesson) -> Side {
   largest = lesson.times_tables.max() else panic("a lesson has a times table")
 
   // The later the times tables start, the larger their first tables are.
   first = min(lesson.from, max_side)
   (short, long) = (min(middling(lesson), first), max(middling(lesson), first))
-  max(2 * long + short + 5, largest + 3).clamp(14, max_side)
+  for_times_tables = max(2 * long + short + 5, largest + 3)
+
+  // The facts take up to about half of the room, and the longest has space at its ends.
+  longest = lesson.facts.map(fact => fact.larger).max() else 0
+  for_facts = max(longest + 6, (2 * lesson.facts.sum(fact => fact.area())).isqrt())
+  max(for_times_tables, for_facts).clamp(14, max_side)
 }
 
 fn middling(lesson: Lesson) -> Int { lesson.times_tables.sum() / lesson.times_tables.size }
@@ -89,7 +95,11 @@ pub fn make(order: Order) -> Puzzle {
 
     // A coarser sketch has fewer pillars, and is likelier to be filled.
     grain = middling(order.lesson) + rng.between(0, min(failures / 3, max_side / 3))
-    drawn = sketch.draw(width, height, grain, edit rng)
+    var drawn = sketch.draw(width, height, grain, edit rng)
+
+    // A large fact may never fit between rows of pillars, or beside one in the middle.
+    if not order.lesson.facts.is_empty() and failures % 2 == 1 { drawn.use_one_pillar(edit rng) }
+
     tables = tiler.tile(drawn, order.lesson, edit rng) else continue
     room = Room(order.width, order.height, tables)
     if not room.is_hall() or pinwheel.find_all(room, tables).is_empty() { continue }

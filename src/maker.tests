@@ -1,6 +1,7 @@
 import ./brute_force
 import ./by_the_book
 import ./geometry { Rect }
+import ./lesson { FactorPair }
 
 fn usual_order(times_tables: List<Int>, level: Level, seed: Int) -> Order {
   usual_order_for(Lesson { times_tables, up_to: 12 }, level, seed)
@@ -17,6 +18,10 @@ fn expect_every_rule(order: Order, made: Puzzle) {
       each => clue.area % each == 0 and order.lesson.from <= clue.area / each <= order.lesson.up_to
     )
   }
+
+  shapes =
+    made.key.map(rect => (min(rect.width(), rect.height()), max(rect.width(), rect.height())))
+  expect order.lesson.facts.all(fact => shapes.has((fact.smaller, fact.larger)))
 
   expect made.plan.room.bounds() == Rect(0, 0, order.width, order.height)
   expect made.plan.room.pillars().size > 0 and made.plan.room.alcoves().size > 0
@@ -51,6 +56,51 @@ test "the usual room is large enough for times tables that start late" {
 
   order = usual_order_for(lesson, each(Level.all), 1)
   expect_every_rule(order, make(order))
+}
+
+fn lesson_with(facts: [(Int, Int)]) -> Lesson {
+  Lesson {
+    times_tables: [2, 3, 4, 5, 6, 7, 8],
+    up_to: 12,
+    facts: facts.map(((a, b)) => FactorPair(a, b)),
+  }
+}
+
+test "puzzles with facts have them all, and keep every rule" {
+  set_time_limit(120s)
+  lesson = each(
+    lesson_with([(7, 8)]),
+    lesson_with([(1, 2), (2, 12)]),
+    lesson_with([(2, 12), (3, 8), (4, 6), (5, 5), (6, 7), (7, 8)]),
+  )
+
+  order = usual_order_for(lesson, each(Level.all), 1)
+  expect_every_rule(order, make(order))
+}
+
+test "a fact that no pillar in the middle would leave space for still gets a puzzle" {
+  order = Order {
+    lesson: lesson_with([(7, 8)]),
+    width: 12,
+    height: 12,
+    level: :easy,
+    seed: each(1..=3),
+  }
+
+  expect_every_rule(order, make(order))
+}
+
+test "a room that shrinks stays long enough and large enough for its facts" (
+  sides: [TimesTable; 4],
+  width: Side,
+  height: Side,
+) {
+  lesson = lesson_with([(sides[0], sides[1]), (sides[2], sides[3])])
+  (last_width, last_height) =
+    size_to_try(Order { lesson, width, height, level: :easy, seed: 1 }, 500_000)
+  expect sides.all(side => last_width >= min(side, width) and last_height >= min(side, height))
+  squares = sides[0] * sides[1] + sides[2] * sides[3]
+  expect last_width * last_height >= min(squares + 1, width * height)
 }
 
 test "small and narrow rooms keep every rule" {

@@ -40,6 +40,13 @@ pub fn draw(width: Int, height: Int, grain: Int, edit rng: Rng) -> Sketch {
   Sketch { hall, alcoves, pillars, bounds: Rect(0, 0, width, height) }
 }
 
+// Swaps the rows of pillars for a single one, anywhere in the hall that isn't against a wall.
+pub fn Sketch.use_one_pillar(edit self, edit rng: Rng) {
+  left = rng.between(@hall.left + 1, @hall.right - 2)
+  top = rng.between(@hall.top + 1, @hall.bottom - 2)
+  @pillars = [Rect(left, top, 1, 1)]
+}
+
 // True where a table may stand.
 pub fn Sketch.floor(self) -> Grid<Bool> {
   var floor = Grid.filled(@bounds.width(), @bounds.height(), false)

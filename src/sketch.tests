@@ -18,3 +18,10 @@ test "every sketch is a hall with the pillars and alcoves that were drawn" (
   expect room.pillars() == sketch.pillars
   expect room.alcoves().size == sketch.alcoves.size
 }
+
+test "a single pillar has floor all around it, even in the smallest hall" {
+  var rng = random.new(each(0..20))
+  var drawn = draw(each(6, 9, 12, 40), each(6, 12, 40), 3, edit rng)
+  drawn.use_one_pillar(edit rng)
+  expect drawn.pillars is [pillar] and drawn.hall.contains(pillar.grown(1))
+}

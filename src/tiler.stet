@@ -23,7 +23,7 @@ data Corner { dx: Int, dy: Int }
 
 type Tiler { layout: Layout, shapes: List<Shape>, pinwheels: List<Pinwheel> = [] }
 
-// Returns tables that don't overlap, or none if no pinwheel was found to fit.
+// Returns tables that don't overlap, or none if no place was found for a pinwheel or for a fact.
 pub fn tile(sketch: Sketch, lesson: Lesson, edit rng: Rng) -> List<Rect>? {
   var tiler = Tiler {
     layout: Layout(sketch.floor(), lesson),
@@ -46,7 +46,7 @@ pub fn tile(sketch: Sketch, lesson: Lesson, edit rng: Rng) -> List<Rect>? {
 
   if tiler.pinwheels.is_empty() { return none }
   tiler.improve(sketch.bounds.area() * trials_per_square, edit rng)
-  tiler.layout.tables()
+  if tiler.layout.missing_facts().is_empty() { tiler.layout.tables() } else { none }
 }
 
 // A single square is left out, since it needs no thought and has no space for a label.
@@ -127,7 +127,7 @@ fn Tiler.improve(edit self, trials: Int, edit rng: Rng) {
 
 // Forces in a random table, and refills the space around it. Returns false if it can't go there.
 fn Tiler.shake(edit self, edit rng: Rng) -> Bool {
-  shape = modest_shape(@shapes, edit rng) else panic("there are shapes")
+  shape = @shape_to_force(edit rng)
   square = @random_square(edit rng)
   corner = random_corner(edit rng)
   start = match @layout.table_at(square) {
@@ -146,6 +146,19 @@ fn Tiler.shake(edit self, edit rng: Rng) -> Bool {
   @layout.place(rect)
   @refill(disturbed.grown(1), edit rng)
   true
+}
+
+// Half the time it's a fact that's still missing, if there is one.
+fn Tiler.shape_to_force(self, edit rng: Rng) -> Shape {
+  if rng.choice(@layout.missing_facts()) is some(fact) {
+    match rng.below(4) {
+      0 => return Shape { width: fact.smaller, height: fact.larger }
+      1 => return Shape { width: fact.larger, height: fact.smaller }
+      else => {}
+    }
+  }
+
+  modest_shape(@shapes, edit rng) else panic("there are shapes")
 }
 
 // A few extra draws make gaps likelier than tables.
