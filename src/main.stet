@@ -109,7 +109,7 @@ fn Sheet.is_saved(self) -> Bool {
 
 fn main() -> u8 {
   chosen = cli.read<Options>("banquet") catch e { return cli.report(e) }
-  order = chosen.order(chosen.seed else Random.below(random_seeds))
+  order = chosen.order(chosen.seed else Random.below(random_seeds)) catch e { return cli.report(e) }
   made = maker.make(order) catch reason {
     return io.report(1, "banquet: {system.unquoted_line(advice(order, reason))}")
   }

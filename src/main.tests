@@ -53,7 +53,9 @@ test "says which times tables are missing, and still saves the puzzle" with scen
 
 test "a wrong option exits with 2" with scenarios {
   with_tool(() => {
-    for option in ["--tables 0", "--size 5x5", "--level tricky", "--up-to 0", "--seed x"] {
+    for option in [
+      "--tables 0", "--size 5x5", "--level tricky", "--up-to 0", "--seed x", "--facts 1x1",
+    ] {
       refusal = run_command(option)
       expect refusal.exit_code == 2 and refusal.stderr.contains(option.cut(' ').0)
     }
@@ -167,6 +169,29 @@ test "the key's options make the same puzzle again, and aren't on the worksheet"
     expect run_command(command.cut('<').0).exit_code == 0
     expect (sheet("worksheet"), sheet("key")) == first
     expect not sheet("worksheet").contains("--seed")
+  })
+}
+
+test "facts in any order make the same sheets, and so do the key's options" with scenarios {
+  set_time_limit(120s)
+  with_tool(() => {
+    expect run_command("--facts 4x3,2x6 --from 3 --seed 4").exit_code == 0
+    command = sheet("key").cut_text("To make it again: ").1 else panic("the key has them")
+
+    // These would be refused if either sheet differed by a byte.
+    expect run_command(command.cut('<').0).exit_code == 0
+    expect run_command("-t 2-4,6 --facts 6x2,3x4 --facts 2x6 --from 3 --seed 4").exit_code == 0
+  })
+}
+
+test "an order with facts doesn't replace another puzzle with its number" with scenarios {
+  set_time_limit(120s)
+  with_tool(() => {
+    expect run_command("--seed 1").exit_code == 0
+    sheets = ["hall-1-key.svg", "hall-1-worksheet.svg"]
+    before = sheets.map(name => read_file(name))
+    expect_refusal(run_command("--facts 7x8 --seed 1"), sheets)
+    expect sheets.map(name => read_file(name)) == before
   })
 }
 

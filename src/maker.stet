@@ -33,7 +33,9 @@ pub data Order { lesson: Lesson, width: Side, height: Side, level: Level, seed: 
 pub fn Order.command(self) -> Text {
   tables = @lesson.runs("-").join(",")
   from = if @lesson.from == 1 { "" } else { " --from {@lesson.from}" }
-  "-t {tables}{from} --up-to {@lesson.up_to} -s {@width}x{@height} -l {@level.name} --seed {@seed}"
+  pairs = @lesson.facts.map(fact => "{fact.smaller}x{fact.larger}").join(",")
+  facts = if pairs.is_empty() { "" } else { " --facts {pairs}" }
+  "-t {tables}{from} --up-to {@lesson.up_to}{facts} -s {@width}x{@height} -l {@level.name} --seed {@seed}"
 }
 
 pub type GaveUp = cannot_tile | cannot_reach_level

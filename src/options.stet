@@ -1,24 +1,32 @@
 // The command line.
 import cli
+import system
+import ./geometry { Rect }
 import ./grade { Level }
-import ./lesson { Lesson, Multiplier }
+import ./lesson { FactorPair, Lesson, Multiplier }
 import ./maker { Order, Side }
+
+const max_facts = 6
 
 // Makes a puzzle in which pupils divide a banquet hall into tables, and saves a worksheet and a
 // key.
 pub data Options {
-  tables: List<TimesTables>,  // times tables, such as 7 or 2-5,10, which add up (default: 2-5)
-  from: Multiplier = 1,  // where each times table starts
+  // times tables, such as 7 or 2-5,10, which add up (default: those in --facts, or 2-5)
+  tables: List<TimesTables>,
+  from: Multiplier = 1,    // where each times table starts
   up_to: Multiplier = 12,  // where each times table ends
-  size: RoomSize?,  // the most squares across and down (default: to suit the times tables)
+  facts: List<FactList>,   // up to six facts that the puzzle must have, such as 7x8,6x7
+  // the most squares across and down (default: to suit the times tables and facts)
+  size: RoomSize?,
   level: Level = :medium,  // how much there is to eliminate
-  seed: Int?,  // the same seed and options make the same puzzle (default: random)
-  out: cli.File?,  // the folder to save in (default: this one)
-  replace: Bool,  // replace any sheets there that have the same hall number
+  seed: Int?,              // the same seed and options make the same puzzle (default: random)
+  out: cli.File?,          // the folder to save in (default: this one)
+  replace: Bool,           // replace any sheets there that have the same hall number
 } where from <= up_to, "--from is above --up-to"
 
 pub Options is cli.Cli {
   tables as "-t --tables LIST",
+  facts as "--facts LIST",
   size as "-s --size WxH",
   level as "-l --level",
   out as "-o --out FOLDER"
@@ -48,6 +56,31 @@ pub TimesTables is FromText {
   }
 }
 
+// A message about a fact gives it as it was `typed`.
+data TypedFact { typed: Text, pair: FactorPair }
+
+pub type FactList { facts: List<TypedFact> }
+
+pub FactList is Shown {
+  fn text(self) -> Text { @facts.map(fact => fact.typed).join(",") }
+}
+
+pub FactList is FromText {
+  misfit = "must be pairs of numbers from 1 to 40, such as 7x8 or 7x8,6x7"
+
+  fn read(text: Str) -> FactList? {
+    var facts = List<TypedFact>()
+    for item in text.split(',') {
+      (first, second) = item.cut('x')
+      pair = FactorPair(try first.trim().to_int(), try (try second).trim().to_int())
+      if pair.smaller < 1 or pair.larger > maker.max_side { return none }
+      facts.push(TypedFact { typed: item.trim(), pair })
+    }
+
+    FactList { facts }
+  }
+}
+
 pub type RoomSize { width: Side, height: Side }
 
 pub RoomSize is Shown {
@@ -66,10 +99,44 @@ pub RoomSize is FromText {
   }
 }
 
+fn Options.lesson(self) -> Lesson {
+  asked = @facts.flat_map(list => list.facts)
+  facts = Set.of(asked.map(fact => fact.pair)).keys().sorted_by(pair => (pair.smaller, pair.larger))
+  if facts.size > max_facts { fail refusal("--facts has more than six different facts") }
+
+  var named = @tables.flat_map(list => list.numbers)
+  if named.is_empty() {
+    named = facts.map(pair => pair.smaller) + facts.map(pair => pair.larger)
+  }
+
+  times_tables: List<Int> = if named.is_empty() {
+    [2, 3, 4, 5]
+  } else {
+    Set.of(named).keys().sorted()
+  }
+
+  lesson = Lesson { times_tables, from: @from, up_to: @up_to, facts }
+
+  for TypedFact { typed, pair } in asked {
+    if pair.area() == 1 {
+      fail refusal("--facts has {typed}, but no table is a single square")
+    }
+
+    if not lesson.allows(Rect(0, 0, pair.smaller, pair.larger)) {
+      fail refusal(
+        "--facts has {typed}, which the times tables, --from and --up-to allow neither way round"
+      )
+    }
+  }
+
+  lesson
+}
+
+fn refusal(message: Str) -> cli.Error { cli.invalid("banquet", system.unquoted_line(message)) }
+
+// Fails if there are too many facts, or one that no table could be.
 pub fn Options.order(self, seed: Int) -> Order {
-  chosen = Set.of(@tables.flat_map(list => list.numbers)).keys().sorted()
-  times_tables: List<Int> = if chosen.is_empty() { [2, 3, 4, 5] } else { chosen }
-  lesson = Lesson { times_tables, from: @from, up_to: @up_to }
+  lesson = @lesson()
   side = maker.usual_side(lesson)
   size = @size else RoomSize { width: side, height: side }
   Order { lesson, width: size.width, height: size.height, level: @level, seed }

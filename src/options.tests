@@ -22,6 +22,7 @@ test "each option reaches the order" {
     tables: [TimesTables { numbers: [3, 7] }],
     from: 4,
     up_to: 9,
+    facts: [FactList.read("8x7") else panic("it's a fact")],
     size: RoomSize.read("11x13"),
     level: :hard,
     seed: none,
@@ -29,7 +30,7 @@ test "each option reaches the order" {
     replace: false,
   }
 
-  lesson = Lesson { times_tables: [3, 7], from: 4, up_to: 9 }
+  lesson = Lesson { times_tables: [3, 7], from: 4, up_to: 9, facts: [FactorPair(7, 8)] }
   expect chosen.order(5) == Order { lesson, width: 11, height: 13, level: :hard, seed: 5 }
 }
 
@@ -43,7 +44,7 @@ test "the times tables that the key prints read back as the same ones" (wanted: 
 // Stands in for main, to show what a command line orders without making the puzzle.
 fn print_order() -> u8 {
   chosen = cli.read<Options>("banquet") catch e { return cli.report(e) }
-  order = chosen.order(chosen.seed else 0)
+  order = chosen.order(chosen.seed else 0) catch e { return cli.report(e) }
   Console.print(order.lesson.times_tables.map(number => "{number}").join(" "))
   Console.print(order.command())
   0
@@ -100,5 +101,65 @@ test "a --from below 1 or above --up-to exits with 2, and is named" with scenari
   scenarios.run(print_order, autostart: false, () => {
     refusal = run_command(options)
     expect refusal.exit_code == 2 and refusal.stdout == "" and refusal.stderr.contains("--from")
+  })
+}
+
+test "facts add up, whatever their order, and give the times tables if there's no -t"
+    with scenarios {
+  options =
+    each("--facts 3x12,6x7,6x10,7x8", "--facts 8x7,10x6 --facts 7x6,7x8 --facts 12x3,6x7,8x7")
+  scenarios.run(print_order, autostart: false, () => {
+    rest = "--up-to 12 --facts 3x12,6x7,6x10,7x8 -s 30x30 -l medium --seed 0\n"
+    expect run_command("{options} -s 30x30").stdout == "3 6 7 8 10 12\n-t 3,6-8,10,12 {rest}"
+    expect run_command("{options} -s 30x30 -t 3,6,7").stdout == "3 6 7\n-t 3,6,7 {rest}"
+  })
+}
+
+test "reads a list of facts with numbers from 1 to 40" {
+  expect FactList.read("40x1, 7x8")?.facts.map(fact => fact.pair)
+    == [FactorPair(1, 40), FactorPair(7, 8)]
+  expect FactList.read(
+    each(
+      "",
+      "7",
+      "7x",
+      "x8",
+      "7x8,",
+      ",7x8",
+      "7x8x9",
+      "7*8",
+      "0x8",
+      "7x-8",
+      "41x2",
+      "2x41",
+      "6-7x8",
+    )
+  ) is none
+}
+
+test "facts that can't be had exit with 2, and are given as they were typed" with scenarios {
+  (options, wanted) = each(
+    ("--facts 7x8 --facts 7by8 --facts 6x7", "--facts must be"),
+    ("--facts 2x3,2x4,2x5,3x3 --facts 3x4,3x5,4x5", "--facts has more than six"),
+    ("--facts 2x3,1x1", "--facts has 1x1,"),
+    ("-t 2-5 --facts 8x7 --facts 3x4", "--facts has 8x7,"),
+    ("-t 7 --from 3 --facts 7x8,2x7", "--facts has 2x7,"),
+    ("--facts 14x013", "--facts has 14x013,"),
+  )
+
+  scenarios.run(print_order, autostart: false, () => {
+    refusal = run_command(options)
+    expect refusal.exit_code == 2 and refusal.stdout == "" and refusal.stderr.contains(wanted)
+  })
+}
+
+test "a fact is ordered just when one way round is in its times table, and it isn't 1x1"
+    with scenarios {
+  (a, b) = (each(1..=6), each(1..=6))
+  from = each(1, 3)
+  scenarios.run(print_order, autostart: false, () => {
+    is_allowed = (a is 1 | 4 and from <= b <= 5) or (b is 1 | 4 and from <= a <= 5)
+    run = run_command("-t 1,4 --from {from} --up-to 5 --facts {a}x{b}")
+    expect run.exit_code == if is_allowed and a * b > 1 { 0 } else { 2 }
   })
 }
