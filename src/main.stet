@@ -57,10 +57,21 @@ claim never uses files except [
 
 fn advice(order: Order, reason: GaveUp) -> Text {
   size = "{order.width}x{order.height}"
-  easier = if order.lesson.from > 1 { " or a lower --from" } else { "" }
+  wanted = if order.lesson.facts.is_empty() {
+    "these times tables"
+  } else {
+    "these times tables and facts"
+  }
+
+  var easier = ""
+  if order.lesson.from > 1 { easier.add(" or a lower --from") }
+  if not order.lesson.facts.is_empty() { easier.add(" or other --facts") }
   match reason {
-    :cannot_tile => "found no {size} hall with a pillar, an alcove and a pinwheel for these times tables. Try another --size{easier}, or add a smaller times table."
-    :cannot_reach_level => "found no {order.level.name} puzzle for these times tables in a {size} hall. Try another --level or --size{easier}."
+    :facts_too_large if min(order.width, order.height) == maker.max_side => "these facts don't fit in a {size} hall, and there's no larger --size. Try fewer or smaller --facts."
+    :facts_too_large =>
+      "these facts don't fit in a {size} hall. Try a larger --size, or fewer or smaller --facts."
+    :cannot_tile => "found no {size} hall with a pillar, an alcove and a pinwheel for {wanted}. Try another --size{easier}, or add a smaller times table."
+    :cannot_reach_level => "found no {order.level.name} puzzle for {wanted} in a {size} hall. Try another --level or --size{easier}."
   }
 }
 

@@ -97,6 +97,21 @@ test "a --from that no room can hold exits with 1, and says to lower it" with sc
   })
 }
 
+test "facts that get no puzzle exit with 1, save nothing and say what to try" with scenarios {
+  (options, wanted) = each(
+    ("--facts 7x8,8x7,6x7,6x8,6x9,7x9,8x9 --facts 9x8 -s 12x12", "Try a larger --size"),
+    ("--facts 2x13 -s 12x12", "Try a larger --size"),
+    ("--facts 30x30,30x31 --up-to 40", "there's no larger --size. Try fewer or smaller --facts"),
+    ("-t 7 --facts 7x7 -s 8x8", "Try another --size or other --facts"),
+  )
+
+  with_tool(() => {
+    refusal = run_command("{options} --seed 1")
+    expect refusal.exit_code == 1 and refusal.stdout == "" and refusal.stderr.contains(wanted)
+    expect read_file("hall-1-key.svg") is none and read_file("hall-1-worksheet.svg") is none
+  })
+}
+
 test "saves a worksheet that has one answer, in a folder that it makes" with scenarios {
   with_tool(() => {
     expect run_command("--seed 3 --out class/monday").exit_code == 0

@@ -38,7 +38,7 @@ pub fn Order.command(self) -> Text {
   "-t {tables}{from} --up-to {@lesson.up_to}{facts} -s {@width}x{@height} -l {@level.name} --seed {@seed}"
 }
 
-pub type GaveUp = cannot_tile | cannot_reach_level
+pub type GaveUp = facts_too_large | cannot_tile | cannot_reach_level
 
 // A size that leaves space for a pinwheel of middling tables, for the largest times table and for
 // the facts.
@@ -77,6 +77,13 @@ fn size_to_try(order: Order, squares_tried: Int) -> (Int, Int) {
   (width, height)
 }
 
+// Whether each fact fits one way round or the other, and together they leave a square for a pillar.
+fn has_space_for_facts(order: Order) -> Bool {
+  (short, long) = (min(order.width, order.height), max(order.width, order.height))
+  order.lesson.facts.all(fact => fact.smaller <= short and fact.larger <= long)
+    and order.lesson.facts.sum(fact => fact.area()) < order.width * order.height
+}
+
 pub fn make(order: Order) -> Puzzle {
   claim if succeeds {
     result.lesson == order.lesson
@@ -89,6 +96,8 @@ pub fn make(order: Order) -> Puzzle {
       and has_alcove(result.plan.room)
       and has_pinwheel(result.plan.room, result.key)
   }
+
+  if not has_space_for_facts(order) { fail GaveUp.facts_too_large }
 
   var rng = random.new(order.seed), numberings = 0, squares_tried = 0, reason = GaveUp.cannot_tile
   for failures in 0..max_sketches {

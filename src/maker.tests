@@ -168,3 +168,20 @@ test "says whether it was the room or the level that couldn't be had" {
   crowded = Order { ..usual_order([5], :hard, 1), width: 10, height: 10 }
   expect make(crowded) fails :cannot_reach_level
 }
+
+test "facts that are too long or have too many squares are refused without a search" {
+  (lesson, width, height) = each(
+    (lesson_with([(2, 12)]), 11, 11),
+    (lesson_with([(7, 8)]), 6, 40),
+    (lesson_with([(7, 8)]), 40, 6),
+    (lesson_with([(3, 6), (2, 6), (1, 6)]), 6, 6),
+  )
+
+  expect make(Order { lesson, width, height, level: :easy, seed: 1 }) fails :facts_too_large
+}
+
+test "a fact only has to fit one way round" {
+  (width, height) = each((8, 16), (16, 8))
+  order = Order { lesson: lesson_with([(2, 12)]), width, height, level: :easy, seed: 1 }
+  expect_every_rule(order, make(order))
+}
