@@ -71,6 +71,12 @@ pub fn Lesson.missing_from(self, tables: [Rect]) -> List<Int> {
   })
 }
 
+// Such as "Facts: 6 × 7, 7 × 8", or none if no facts were asked for.
+pub fn Lesson.facts_line(self) -> Text? {
+  if @facts.is_empty() { return none }
+  "Facts: {@facts.map(fact => "{fact.smaller} × {fact.larger}").join(", ")}"
+}
+
 // Lists the times tables, with each run of three or more cut down to its ends and `link`.
 pub fn Lesson.runs(self, link: Str) -> List<Text> {
   var parts = List<Text>(), start = 0

@@ -136,6 +136,7 @@ fn main() -> u8 {
 
   Console.print("Hall {order.seed}: {made.census()}")
   Console.print("Level: {grade.of(made.plan).describe()}")
+  if order.lesson.facts_line() is some(line) { Console.print(line) }
   missing = order.lesson.missing_from(made.key)
   if not missing.is_empty() {
     noun = if missing.size == 1 { "table" } else { "tables" }

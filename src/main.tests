@@ -51,6 +51,20 @@ test "says which times tables are missing, and still saves the puzzle" with scen
   })
 }
 
+test "the summary lists the facts in order, straight after the level" with scenarios {
+  with_tool(() => {
+    run = run_command("-t 2,3,40 --facts 10x2,4x3,2x9 --facts 3x3,9x2 -s 14x14 --seed 1")
+    lines = run.stdout.lines()
+    expect run.exit_code == 0 and lines[1].starts_with("Level: ")
+    expect lines[2..] == [
+      "Facts: 2 × 9, 2 × 10, 3 × 3, 3 × 4",
+      "Missing times table: 40",
+      "Saved hall-1-key.svg",
+      "Saved hall-1-worksheet.svg",
+    ]
+  })
+}
+
 test "a wrong option exits with 2" with scenarios {
   with_tool(() => {
     for option in [
