@@ -50,9 +50,11 @@ pub fn pillar(block: Rect) -> Html {
     """
 }
 
-pub fn number(clue: Clue) -> Html {
+// A ring takes up the edge of the square, so a long number in one is smaller.
+pub fn number(clue: Clue, is_ringed: Bool = false) -> Html {
   (x, y) = center(clue.square.rect())
-  size = if clue.area < 100 { 56 } else { 44 }
+  var size = if clue.area < 100 { 56 } else { 44 }
+  if is_ringed { size = min(size, 120 / "{clue.area}".size) }
   """
     <text class="number" x="{x}" y="{y + size * 36 / 100}" font-size="{size}" font-weight="bold" text-anchor="middle">{clue.area}</text>
 

@@ -1,7 +1,7 @@
-// The teacher's sheet: every table drawn and labeled, with the pinwheels picked out.
+// The teacher's sheet: every table drawn and labeled, with the pinwheels and the facts picked out.
 import markup
 import ./floor_art { ink, unit }
-import ./geometry { Rect }
+import ./geometry { Rect, Square }
 import ./grade
 import ./label
 import ./maker { Order }
@@ -27,7 +27,9 @@ pub fn draw(order: Order, made: Puzzle) -> Text {
       else panic("a table holds a number")
     fact = made.lesson.fact_for(rect) else panic("a table is in the lesson")
     pieces.push(tablecloth(rect, colors[index]))
-    pieces.push(floor_art.number(clue))
+    is_marked = made.lesson.asks_for(rect)
+    if is_marked { pieces.push(mark(rect, clue.square)) }
+    pieces.push(floor_art.number(clue, is_ringed: is_marked))
     pieces.push(lettering(label.fit(fact, rect, clue.square, largest_font)))
   }
 
@@ -66,6 +68,17 @@ fn tablecloth(rect: Rect, color: Str) -> Html {
     """
 }
 
+// A heavy border, which stays out of a label's margin, and a ring around the number. The border
+// alone could be taken for a neighbor's, or for the wall.
+fn mark(rect: Rect, number_at: Square) -> Html {
+  (x, y) = floor_art.center(number_at.rect())
+  """
+    <rect class="mark" x="{rect.left * unit + 4}" y="{rect.top * unit + 4}" width="{rect.width() * unit - 8}" height="{rect.height() * unit - 8}" rx="14" fill="none" stroke="{ink}" stroke-width="14"/>
+    <circle class="ring" cx="{x}" cy="{y}" r="44" fill="#fff" stroke="{ink}" stroke-width="8"/>
+
+    """
+}
+
 fn lettering(fitted: label.Label) -> Html {
   (x, y) = floor_art.center(fitted.space)
   angle = if fitted.is_turned { -90 } else { 0 }
@@ -77,14 +90,27 @@ fn lettering(fitted: label.Label) -> Html {
 
 fn teachers_notes(order: Order, made: Puzzle) -> Html {
   again = "To make it again: {order.command()}"
+
+  // The lines close up to make space for the facts.
+  facts = order.lesson.facts_line()
+  rows = if facts is none { [610, 666, 722, 778] } else { [600, 647, 694, 788] }
   """
     <text x="1050" y="500" font-size="60" font-weight="bold" letter-spacing="6" text-anchor="middle">ANSWER KEY</text>
     <g font-size="38">
     <rect x="150" y="545" width="1800" height="270" rx="24" fill="#fdf7ea" stroke="#e3d3ae" stroke-width="3"/>
-    <text x="195" y="610" font-weight="bold">This hall has {made.census()}.</text>
-    <text x="195" y="666">It's {grade.of(made.plan).describe()}.</text>
-    <text x="195" y="722">Red and orange tables interlock in a pinwheel, around a pillar or a yellow table.</text>
-    <text x="195" y="778" font-size="{min(28, 3300 / again.size)}">{again}</text>
+    <text x="195" y="{rows[0]}" font-weight="bold">This hall has {made.census()}.</text>
+    <text x="195" y="{rows[1]}">It's {grade.of(made.plan).describe()}.</text>
+    <text x="195" y="{rows[2]}">Red and orange tables interlock in a pinwheel, around a pillar or a yellow table.</text>
+    {facts_note(facts)}<text x="195" y="{rows[3]}" font-size="{min(28, 3300 / again.size)}">{again}</text>
     </g>
+    """
+}
+
+fn facts_note(facts: Text?) -> Html {
+  line = facts else return ""
+  """
+    <text x="195" y="741" font-weight="bold">{line}</text>
+    <text x="1905" y="741" font-size="32" text-anchor="end">These have a ring and a heavy border.</text>
+
     """
 }

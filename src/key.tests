@@ -1,4 +1,4 @@
-import ./lesson { Lesson }
+import ./lesson { FactorPair, Lesson }
 import ./read_back
 import ./sample
 
@@ -18,6 +18,20 @@ test "tells the teacher what the hall has, how hard it is and which hall it is" 
     "Hall {seed} · answer key",
   ]
   expect svg.contains("<title>Divide the Banquet Hall: answer key for hall {seed}</title>")
+}
+
+test "lists the facts, says how they're marked, and gives them in the options" {
+  lesson = Lesson { ..sample.order(1).lesson, facts: [FactorPair(1, 3), FactorPair(2, 2)] }
+  made = Puzzle.checked(sample.made().plan, sample.made().key, lesson) else panic("it has both")
+  plain = read_back.wording(sample_key(1))
+  wording = read_back.wording(draw(Order { ..sample.order(1), lesson }, made))
+  expect wording[..6] == plain[..6]
+    and wording[6..] == [
+      "Facts: 1 × 3, 2 × 2",
+      "These have a ring and a heavy border.",
+      "To make it again: -t 2,3 --up-to 5 --facts 1x3,2x2 -s 8x6 -l medium --seed 1",
+      "Hall 1 · answer key",
+    ]
 }
 
 test "blades are red and orange by turns, a hub is yellow, and no other table is warm" {

@@ -51,6 +51,16 @@ pub fn Lesson.fact_for(self, rect: Rect) -> Fact? {
 
 pub fn Lesson.allows(self, rect: Rect) -> Bool { @fact_for(rect) is not none }
 
+// Whether a table is one of the facts that were asked for.
+pub fn Lesson.asks_for(self, rect: Rect) -> Bool {
+  claim result == any fact in @facts {
+    (rect.right - rect.left == fact.smaller and rect.bottom - rect.top == fact.larger)
+      or (rect.right - rect.left == fact.larger and rect.bottom - rect.top == fact.smaller)
+  }
+
+  @facts.any(fact => fact.is_shape_of(rect))
+}
+
 pub fn Lesson.has_every_fact_in(self, tables: [Rect]) -> Bool {
   @facts.all(fact => tables.any(rect => fact.is_shape_of(rect)))
 }

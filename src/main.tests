@@ -213,6 +213,35 @@ test "facts in any order make the same sheets, and so do the key's options" with
   })
 }
 
+test "the worksheet's only answer has every fact, and the key marks just those tables"
+    with scenarios {
+  set_time_limit(120s)
+  level = each("easy", "medium", "hard")
+  seed = each(1..=4)
+  with_tool(() => {
+    // Other shapes have these facts' areas.
+    expect run_command("-t 2-4 --facts 6x2,2x2,3x8 -l {level} --seed {seed}").exit_code == 0
+    facts = [(2, 2), (2, 6), (3, 8)]
+    handout = read_file("hall-{seed}-worksheet.svg") else panic("it was saved")
+    answer_key = read_file("hall-{seed}-key.svg") else panic("it was saved")
+    plan = read_back.plan_in(handout)
+    [tables] = brute_force.answers(plan) else panic("there's one answer")
+    expect facts.all(fact => tables.any(rect => sides_of(rect) == fact))
+
+    to_mark = tables.filter(rect => facts.has(sides_of(rect)))
+    borders = read_back.elements(answer_key, "mark").map(border => read_back.rect_of(border))
+    expect Set.of(borders) == Set.of(to_mark)
+    rings = read_back.elements(answer_key, "ring")
+      .map(ring => (read_back.attribute(ring, "cx") / 100, read_back.attribute(ring, "cy") / 100))
+    to_ring = plan.clues.filter(clue => to_mark.any(rect => rect.covers(clue.square)))
+    expect Set.of(rings) == Set.of(to_ring.map(clue => (clue.square.x, clue.square.y)))
+  })
+}
+
+fn sides_of(rect: Rect) -> (Int, Int) {
+  (min(rect.width(), rect.height()), max(rect.width(), rect.height()))
+}
+
 test "an order with facts doesn't replace another puzzle with its number" with scenarios {
   set_time_limit(120s)
   with_tool(() => {

@@ -1,4 +1,4 @@
-import ./lesson { Lesson }
+import ./lesson { FactorPair, Lesson }
 import ./pictures { plan_of }
 import ./read_back
 import ./sample
@@ -23,6 +23,12 @@ test "shows the plan's floor, pillars and numbers" {
 test "the order of the clues leaves no trace" {
   shuffled = Plan { ..small_plan(), clues: small_plan().clues.reversed() }
   expect draw(order_for([2]), shuffled) == draw(order_for([2]), small_plan())
+}
+
+test "the facts and the start of the times tables leave no trace" {
+  plain = order_for([2, 3])
+  lesson = Lesson { ..plain.lesson, from: 2, facts: [FactorPair(2, 2), FactorPair(2, 3)] }
+  expect draw(Order { ..plain, lesson }, small_plan()) == draw(plain, small_plan())
 }
 
 test "the heading names the times tables and the level" {

@@ -3,19 +3,25 @@
 import base64, itertools, json, os, pathlib, re, shutil, subprocess, sys, tempfile
 
 PAPERS = {"A4": (210, 297), "US Letter": (215.9, 279.4)}
+# The longest heading and options.
+LONGEST = ("-t " + ",".join(str(n) for n in range(1, 41) if n % 3)
+           + " --up-to 9223372036854775807 -s 40x40 --seed -9223372036854775808")
 ORDERS = [
     "--seed 1",
     "-s 6x6 --seed 1",
     "-s 40x40 -l hard --seed 1",
     "-s 8x40 --seed 1",
     "-s 40x8 --seed 1",
-    # The longest heading and options.
-    "-t " + ",".join(str(n) for n in range(1, 41) if n % 3)
-    + " --up-to 9223372036854775807 -s 40x40 --seed -9223372036854775808",
+    LONGEST,
+    # The longest list of facts, the most cramped marks, and a ring around four digits.
+    LONGEST + " --from 2 --facts 10x10,10x11,10x12,10x13,11x11,11x12",
+    "--facts 1x2,1x3,2x2,2x3 -s 8x8 --seed 3",
+    "-t 2,3,32 --up-to 32 --facts 32x32 --seed 4",
 ]
 
 # The boxes of the sheet, its panel, its wall and each piece of text, as [left, top, right, bottom].
 # The wall's takes in its stroke, and a text's is the part of the line that digits fill.
+# A fact's border and its ring each have two boxes: outside the stroke, and inside it.
 MEASURE = """(() => {
   const box = (element, grow = 0, trim = 0) => {
     const b = element.getBBox(), m = element.getScreenCTM()
@@ -31,6 +37,7 @@ MEASURE = """(() => {
     drawn: [...all("svg > *:not(title)").map(each => box(each)), box(wall, 18)],
     panel: box(all("rect[rx='24']")[0]),
     wall: box(wall, 18),
+    marks: all(".mark, .ring").map(each => [1, -1].map(side => box(each, side * each.getAttribute("stroke-width") / 2))),
     texts: all("text").map(each => [each.textContent, !!each.closest(".plan"), box(each, 0, 0.15)]),
   }
 })()"""
@@ -94,6 +101,8 @@ def faults(browser):
             yield f"{text!r} crosses the panel's edge"
         if overlaps(box, seen["wall"]) and not is_in_plan:
             yield f"{text!r} overlaps the plan"
+        if any(overlaps(box, outside) and not contains(inside, box) for outside, inside in seen["marks"]):
+            yield f"{text!r} crosses a fact's mark"
     for a, b in itertools.combinations(seen["texts"], 2):
         if overlaps(a[2], b[2]):
             yield f"{a[0]!r} overlaps {b[0]!r}"
