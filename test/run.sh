@@ -16,7 +16,9 @@ check() {
 
 check --size 40x40 --level hard
 check --size 40x40 --tables 1-40 --up-to 9223372036854775807
+check --size 40x40 --tables 1-40 --from 2 --up-to 40 --facts 2x40,3x30,9x12,11x11,11x12,12x12
 check --size 6x6
+check --tables 2-12 --from 3 --facts 6x7,6x9,7x8,7x9,8x8,9x9 --level hard
 check --tables 11 --level hard
 check --tables 12 --level easy
 
