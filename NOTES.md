@@ -38,6 +38,13 @@ None.
 - A smaller room is better than a long wait. If a room that's larger than usual keeps failing,
   smaller ones are tried, down to the usual number of squares. So `-t 7 -s 40x40` may give a room of
   about 30 by 30. The usual size allows for `--from` and the facts.
+- With `--facts`, a hall may have a single pillar, off center, in place of rows of them.
+- A fact may be the shape of several tables. A long number is drawn a little smaller in its ring.
+- Spaces are allowed around the numbers in `--facts`, as in `-t`. Only a small `x` joins them.
+- Facts that don't fit even in 40x40 exit with 1 at once, and the message suggests fewer or smaller
+  facts, since there's no larger `--size`.
+- A `--from` above 40 isn't a wrong option, but no table can have it, so the run exits with 1.
+- The key's options always give `-t`, and leave out `--from 1`.
 - A puzzle can be solved by elimination alone. One that needs a guess is treated as ambiguous.
 - No table is a single square, even in the 1 times table.
 - The tiler favors using every chosen times table, but some may be missing. The sheets' heading

@@ -10,6 +10,7 @@ Build it with `stet build -o banquet`. Then:
 
     ./banquet                                      # times tables 2 to 5, medium
     ./banquet --tables 7 --level easy --out monday
+    ./banquet --tables 6-9 --from 3 --facts 7x8,6x7
     ./banquet --tables 2,5,10 --up-to 10 --size 12x14 --level hard --seed 42
 
 The last one saves hall-42-key.svg and hall-42-worksheet.svg. Open them in a browser to print them.
@@ -18,20 +19,32 @@ squares print at 4 mm, and the key's smallest labels are in type of just under 4
 
 | Option | Meaning | Default |
 |-|-|-|
-| `-t`, `--tables` | the times tables, such as `7` or `2-5,10` | `2-5` |
+| `-t`, `--tables` | the times tables, such as `7` or `2-5,10` | the numbers in `--facts`, or `2-5` |
+| `--from` | where each times table starts | 1 |
 | `--up-to` | where each times table ends | 12 |
-| `-s`, `--size` | the most squares across and down, from `6x6` to `40x40` | to suit the times tables |
+| `--facts` | up to six facts that the puzzle must have, such as `7x8,6x7` | none |
+| `-s`, `--size` | the most squares across and down, from `6x6` to `40x40` | to suit the times tables, `--from` and the facts |
 | `-l`, `--level` | `easy`, `medium` or `hard` | `medium` |
 | `--seed` | the hall's number: the same seed and options make the same puzzle | random |
 | `-o`, `--out` | the folder to save in | this one |
 | `--replace` | replace any sheets there that have the same hall number | keep them |
 
-Repeated `-t` options add up, so `-t 2 -t 7` is `-t 2,7`. For any other option, the last one wins.
+Repeated `-t` options add up, so `-t 2 -t 7` is `-t 2,7`, and so do repeated `--facts` options. For
+any other option, the last one wins.
+
+Every table has a chosen times table as one side, and from `--from` to `--up-to` as the other, and
+is labeled that way round. With `-t 2-6 --from 3`, a 2 by 6 table is "2 × 6", and never "6 × 2".
+
+Each fact in `--facts` is the shape of at least one table, either way round, so 7x8 and 8x7 are one
+fact, and a 4 by 6 table doesn't serve 3x8. Its numbers are from 1 to 40. It can't be 1x1, and the
+times tables, `--from` and `--up-to` have to allow it one way round. The summary and the key list
+the facts, and the key gives each table that is one of them a heavy border and a ring around its
+number. The worksheet says nothing of the facts, or of `--from`.
 
 A puzzle may lack some of the times tables that you chose. It's still saved, and the summary lists
 them in a line such as `Missing times tables: 7, 8, 9`. A times table is present if some table has
-it as one side, and no more than `--up-to` as the other, so a 2 by 6 table serves the twos and the
-sixes.
+it as one side, and from `--from` to `--up-to` as the other. So a 2 by 6 table serves the twos and
+the sixes, but with `--from 3` only the twos.
 
 If the folder has a file by the name of either sheet, and it differs in any way from what the run
 would save there, nothing is saved unless you say `--replace`. That includes a sheet that you
@@ -41,6 +54,18 @@ Most puzzles take under a second, and one large times table alone takes a few se
 can take half a minute, and may come out smaller than `--size`. A times table from 13 to 21 alone
 can take minutes, and so can finding that an order can't be met. One above 21 needs a smaller times
 table beside it.
+
+`--from` and `--facts` make a room harder to fill. These times are for the default size:
+
+| Order | Time |
+|-|-|
+| `--facts 7x8`, or `-t 6-9 --from 3`, or `-t 6-9 --facts 6x7,7x8,9x9` | about a second at most |
+| six facts up to 9x9, with `--from` up to 3 | a few seconds |
+| six facts near 12x12, or `--from 12`, or `-t 6-9` with `--from` from 6 to 9 | up to 20 seconds |
+| only a few large shapes, as with `-t 12 --from 6` or `-t 9 --from 9` | may be minutes, above all at `hard`, and may find nothing |
+
+Facts that cover more than about two thirds of `--size` may get no puzzle, and it can take minutes
+to find that out. If one is too long for `--size`, or together they'd fill it, the run stops at once.
 
 The exit code is 1 if no such puzzle was found (the message says what to try), 2 for a wrong option,
 and 3 if a sheet couldn't be saved, or a different one is in its way. If `--out` goes through a link
@@ -53,9 +78,10 @@ have a position. For each 100 squares of floor, an easy puzzle has fewer than 40
 eliminate, a medium one fewer than 60, and a hard one 60 or more. The key prints both counts.
 
 ## How it works
-src/maker.stet sketches a hall, sets out pinwheels and tiles around them, and then moves the numbers
-until the level is right and the solver is left with one answer. If that fails, it starts again with
-a new tiling. src/plan.stet defines an answer, and src/puzzle.stet checks the key against it.
+src/maker.stet sketches a hall, sets out pinwheels and tiles around them, forcing in any facts, and
+then moves the numbers until the level is right and the solver is left with one answer. If that
+fails, it starts again with a new tiling. src/plan.stet defines an answer, and src/puzzle.stet
+checks the key against it.
 
 ## What's proved and what's tested
 The search isn't proved. What it finds is checked on every run, and the run tries again or stops if
@@ -63,7 +89,8 @@ a check fails. **It's proved that in any puzzle that passes those checks:**
 - The key covers each floor square exactly once, and never a pillar or a wall.
 - Each table holds exactly one number, which is its area, and no number is left over.
 - There's no other answer, even with shapes from outside the chosen times tables.
-- Each table has a chosen times table as one side, and no more than `--up-to` as the other.
+- Each table has a chosen times table as one side, and from `--from` to `--up-to` as the other.
+- Each fact in `--facts` is the shape of a table, one way round or the other.
 - The room fits within `--size`, and has a pillar, an alcove and a pinwheel, as NOTES.md describes
   them.
 - The puzzle has the level that was asked for, with its factor pairs and positions counted as above.
@@ -81,18 +108,26 @@ a check fails. **It's proved that in any puzzle that passes those checks:**
   taken.
 - The list of missing times tables has just the chosen ones that no table serves. That the summary
   prints it for the saved puzzle, in rising order, is only tested.
+- The multiplication that's worked out for a table's label is its two sides: a chosen times table,
+  and then a number from `--from` to `--up-to`. That the key prints it so is only tested.
+- A table is picked for marking just when it's the shape of one of the facts. That the key draws the
+  marks on those tables is only tested.
 - Nothing is printed before a sheet is saved, so a closed pipe can't lose one.
 
 **Only tested:**
 - That the search finds a puzzle in good time, and that the options are read correctly. After a
-  change to the search, run slow/every_order.sh, which tries large rooms and isn't in the gate.
+  change to the search, run slow/every_order.sh, which tries large rooms, and
+  slow/facts_in_time.sh, which times orders with `--from` and `--facts`. Neither is in the gate.
+- That the summary and the key list the facts, and that the worksheet shows no trace of them or of
+  `--from`.
 - That no pillar, alcove or pinwheel is missed from the key's counts, or counted twice. These and
   the grade are compared with slow models of the rules' words, in src/by_the_book.tests.
 - What's on the sheets: the floor, walls, pillars, numbers, labels, colors, wording and hall number.
   The tests read a saved worksheet back, solve it by brute force, and compare it with the saved key.
   One pair of sheets, in src/golden, was checked by eye and has to come out the same.
-- That a sheet prints on one page, with nothing cut off and no text overlapping. test/print.py
-  prints six pairs from Chromium, if that's installed. No other browser has been tried.
+- That a sheet prints on one page, with nothing cut off, and no text overlapping other text or a
+  fact's mark. test/print.py prints nine pairs from Chromium, if that's installed. No other browser
+  has been tried.
 - That without `--replace`, a run saves neither sheet if one that differs is there, and otherwise
   leaves both.
 - That a failed save, a crash or a second run never leaves a worksheet beside another puzzle's key.
