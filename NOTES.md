@@ -44,6 +44,8 @@ None.
 - Facts that don't fit even in 40x40 exit with 1 at once, and the message suggests fewer or smaller
   facts, since there's no larger `--size`.
 - A `--from` above 40 isn't a wrong option, but no table can have it, so the run exits with 1.
+- The worksheet's heading names the times tables even when they came from `--facts`, so
+  `--facts 7x8` is headed "Times tables 7, 8". With `-t`, the heading gives no hint of the facts.
 - The key's options always give `-t`, and leave out `--from 1`.
 - A puzzle can be solved by elimination alone. One that needs a guess is treated as ambiguous.
 - No table is a single square, even in the 1 times table.
