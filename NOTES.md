@@ -5,13 +5,14 @@ None.
 
 ## Rules that must always hold
 1. The tables in the key cover every floor square exactly once, and never a pillar or a wall.
-2. Every table holds exactly one number, which is its area.
+2. Every table holds exactly one number, which is its area. The worksheet may show it as "?".
 3. The key is the only answer, even with shapes that the teacher didn't choose, so a pupil who
-   follows the rules is never marked wrong.
+   follows the rules is never marked wrong. That holds with blanks too, where a "?" may be any
+   number, even 1.
 4. Every table has a chosen times table as one side, and from `--from` to `--up-to` as the other,
    and the key labels it that way round.
 5. Every room has a pillar, an alcove and a pinwheel.
-6. The puzzle is as hard as the teacher asked for.
+6. The puzzle, with every number showing, is as hard as the teacher asked for.
 7. The worksheet shows the same puzzle as its key, and gives none of the answer away. It neither
    names nor marks the facts, and doesn't mention `--from`.
 8. Without `--replace`, no run changes or removes what's in a sheet that the teacher already has.
@@ -21,6 +22,12 @@ None.
 12. The key marks every table that is one of those facts, and no other.
 13. An order with no `--facts`, and with `--from` at 1, prints and saves just what it did before
     there were such options.
+14. `--blank` doesn't change the hall: its room, its tables, its numbers' squares, its level and its
+    counts.
+15. The worksheet has exactly `--blank` blanks, on just the squares whose numbers the key underlines.
+16. A blank's number can't be read from the worksheet, even by opening its file as text.
+17. An order with `--blank` at 0, or without it, prints and saves just what it did before there was
+    such an option.
 
 ## Other rules
 - A table's shape, and not only its area, comes from a chosen times table. With only the 12 times
@@ -48,6 +55,8 @@ None.
   `--facts 7x8` is headed "Times tables 7, 8". With `-t`, the heading gives no hint of the facts.
 - The key's options always give `-t`, and leave out `--from 1`.
 - A puzzle can be solved by elimination alone. One that needs a guess is treated as ambiguous.
+- So a hall can have N blanks only if elimination alone still solves it with N of them. If it can't,
+  the run exits with 1, and no other hall is tried.
 - No table is a single square, even in the 1 times table.
 - The tiler favors using every chosen times table, but some may be missing. The sheets' heading
   still names them all.
