@@ -2,7 +2,8 @@
 import ./geometry { Rect, Square }
 import ./plan { Plan }
 
-// Every way of dividing the floor into rectangles that each hold one number equal to their area.
+// Every way of dividing the floor into rectangles that each hold one number equal to their area,
+// or one "?".
 pub fn answers(plan: Plan) -> List<List<Rect>> {
   var free = List<List<Bool>>(), found = List<List<Rect>>(), placed = List<Rect>()
   for y in 0..plan.room.bounds().bottom {
@@ -31,8 +32,10 @@ fn search(
       if free[bottom - 1][left..right].has(false) { break }
       inside =
         plan.clues.filter(clue => left <= clue.square.x < right and top <= clue.square.y < bottom)
-      if inside.size > 1 { break }
-      if inside.size == 0 or inside[0].area != (right - left) * (bottom - top) { continue }
+      blanks = plan.blanks.count(blank => left <= blank.x < right and top <= blank.y < bottom)
+      if inside.size + blanks > 1 { break }
+      if inside.size + blanks == 0 { continue }
+      if inside.size == 1 and inside[0].area != (right - left) * (bottom - top) { continue }
 
       rect = Rect { left, top, right, bottom }
       mark(edit free, rect, false)

@@ -21,13 +21,13 @@ pub fn tables_of(rows: [Str]) -> List<Rect> {
   })
 }
 
-// Each digit is a number on the floor.
+// Each digit is a number on the floor, and each `?` is a blank.
 pub fn plan_of(rows: [Str]) -> Plan {
   clues = squares_of(rows, c => c.is_digit()).map(square => {
     Clue { square, area: Int(rows[square.y].bytes[square.x] - '0') }
   })
 
-  Plan { room: room_of(rows), clues }
+  Plan { room: room_of(rows), clues, blanks: squares_of(rows, c => c == '?') }
 }
 
 // A few overlapping pieces of floor, with a few blocks taken out. Many such rooms have pillars and

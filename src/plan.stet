@@ -5,16 +5,19 @@ import ./room { Room }
 // A number that's printed on the floor.
 pub data Clue { square: Square, area: Int }
 
-pub data Plan { room: Room, clues: List<Clue> }
+// Each of the `blanks` has a "?" in place of a clue, which may stand for any number.
+pub data Plan { room: Room, clues: List<Clue>, blanks: List<Square> = [] }
 
 pub spec fn is_under(square: Square, rect: Rect) -> Bool {
   rect.left <= square.x < rect.right and rect.top <= square.y < rect.bottom
 }
 
-// A table stands wholly on the floor, and holds one number, which is its area. It may have any
-// shape, whatever the lesson is.
+// A table stands wholly on the floor, and holds one blank or one number, which is its area. It may
+// have any shape, whatever the lesson is.
 pub spec fn is_table(plan: Plan, rect: Rect) -> Bool {
-  plan.clues.count(clue => is_under(clue.square, rect)) == 1
+  plan.clues.count(clue => is_under(clue.square, rect))
+        + plan.blanks.count(blank => is_under(blank, rect))
+      == 1
     and every clue in plan.clues {
       if is_under(clue.square, rect) {
         clue.area == (rect.right - rect.left) * (rect.bottom - rect.top)
@@ -37,7 +40,8 @@ pub fn Plan.fits(self, rect: Rect) -> Bool {
 
   @clues.all(clue => not rect.covers(clue.square) or clue.area == rect.area())
     and @room.is_all_floor(rect)
-    and @clues.count(clue => rect.covers(clue.square)) == 1
+    and @clues.count(clue => rect.covers(clue.square)) + @blanks.count(blank => rect.covers(blank))
+      == 1
 }
 
 pub fn Plan.is_divided_by(self, tables: [Rect]) -> Bool {
@@ -101,6 +105,26 @@ pub fn Plan.positions_for(self, clue: Clue) -> List<Rect> {
   found
 }
 
+// Every place where a blank's table could stand, if there were no other tables.
+fn Plan.positions_for_blank(self, blank: Square) -> List<Rect> {
+  var found = List<Rect>()
+  for left in reverse 0..blank.x + 1 {
+    for right in blank.x + 1..@room.bounds().right + 1 {
+      // A rectangle that runs into something can't be made to fit by growing.
+      if not @fits(Rect { ..blank.rect(), left, right }) { break }
+      for top in reverse 0..blank.y + 1 {
+        for bottom in blank.y + 1..@room.bounds().bottom + 1 {
+          position = Rect { left, top, right, bottom }
+          if not @fits(position) { break }
+          found.push(position)
+        }
+      }
+    }
+  }
+
+  found
+}
+
 pub fn Plan.positions(self) -> List<Rect> {
   claim every rect: Rect {
     if is_table(self, rect) { result.has(rect) }
@@ -114,6 +138,8 @@ pub fn Plan.positions(self) -> List<Rect> {
 
     found.append(@positions_for(clue))
   }
+
+  for blank in @blanks { found.append(@positions_for_blank(blank)) }
 
   found
 }

@@ -26,3 +26,25 @@ test "accepts an answer, and refuses each way of breaking the rules" {
   expect not plan_of(["2.", ".."]).is_divided_by(tables_of(["aa", "bb"]))  // no number
   expect not plan_of(["3#."]).is_divided_by(tables_of(["aaa"]))  // a covered pillar
 }
+
+test "a blank's positions have any area, and avoid walls, pillars, numbers and other blanks" {
+  plan = plan_of([
+    "#.?",
+    ".?#",
+    "2..",
+  ])
+
+  expect Set.of(plan.positions_for_blank(plan.blanks[1])) == Set.of([
+    Rect(1, 1, 1, 1),
+    Rect(0, 1, 2, 1),
+    Rect(1, 0, 1, 2),
+    Rect(1, 1, 1, 2),
+    Rect(1, 0, 1, 3),
+  ])
+}
+
+test "a table holds a blank in place of a number, and not as well as one" {
+  expect plan_of(["?..", "3.."]).is_divided_by(tables_of(["aaa", "bbb"]))
+  expect not plan_of(["?..", "6.."]).is_divided_by(tables_of(["aaa", "aaa"]))
+  expect not plan_of(["?..", "?.."]).is_divided_by(tables_of(["aaa", "aaa"]))
+}

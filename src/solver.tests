@@ -36,3 +36,33 @@ test "agrees with brute force, and solves nearly every plan that has one answer"
   expect ambiguous >= 20 and unique >= 200
   expect solved * 100 >= unique * 99
 }
+
+test "works out a blank's table from the others" {
+  survivors = surviving_positions(plan_of([".3..", "..?.", "...3", "3.3."]))
+  expect Set.of(survivors) == Set.of(tables_of(["aaab", "ceeb", "ceeb", "cddd"]))
+}
+
+test "a blank may be a single square" {
+  expect Set.of(surviving_positions(plan_of(["?.?"])))
+    == Set.of(tables_of(["abb"]) + tables_of(["aab"]))
+}
+
+test "with blanks, agrees with brute force, and solves nearly every plan that has one answer" {
+  var unique = 0, solved = 0, ambiguous = 0
+  for seed in 0..400 {
+    (whole, tables) = random_plan(seed)
+    count = 1 + seed % 5
+    blanks = whole.clues[..count].map(clue => clue.square)
+    plan = Plan { room: whole.room, clues: whole.clues[count..], blanks }
+    answers = brute_force.answers(plan)
+    survivors = surviving_positions(plan)
+    expect answers.any(answer => Set.of(answer) == Set.of(tables))
+    expect answers.all(answer => plan.is_divided_by(answer))
+    expect answers.all(answer => answer.all(rect => survivors.has(rect)))
+    if answers.size > 1 { ambiguous += 1 } else { unique += 1 }
+    if survivors.size == tables.size { solved += 1 }
+  }
+
+  expect ambiguous >= 100 and unique >= 100
+  expect solved * 100 >= unique * 95
+}
