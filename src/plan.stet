@@ -8,6 +8,11 @@ pub data Clue { square: Square, area: Int }
 // Each of the `blanks` has a "?" in place of a clue, which may stand for any number.
 pub data Plan { room: Room, clues: List<Clue>, blanks: List<Square> = [] }
 
+// The same room with a "?" on each of `blanks`, and no trace of the numbers that were there.
+pub fn Plan.hiding(self, blanks: [Square]) -> Plan {
+  Plan { room: @room, clues: @clues.filter(clue => not blanks.has(clue.square)), blanks }
+}
+
 pub spec fn is_under(square: Square, rect: Rect) -> Bool {
   rect.left <= square.x < rect.right and rect.top <= square.y < rect.bottom
 }

@@ -2,16 +2,17 @@
 import ./geometry { Rect, Square }
 import ./lesson { Lesson }
 import ./pinwheel
-import ./plan { Plan, is_division, is_table, is_under }
+import ./plan { Clue, Plan, is_division, is_table, is_under }
 import ./solver
 
 pub type Puzzle {
-  pub readonly plan: Plan,
+  pub readonly plan: Plan,     // with every number showing
+  pub readonly handout: Plan,  // as the pupil sees it, with any blanks
   pub readonly key: List<Rect>,
   pub readonly lesson: Lesson,
 }
   // The key covers each floor square once, with tables that each hold their own area.
-  claim is_division(@plan, @key)
+  claim is_division(@plan, @key) and @plan.blanks.is_empty()
   // No table is on a pillar or in a wall.
   claim every rect in @key {
     every square: Square {
@@ -25,6 +26,22 @@ pub type Puzzle {
     if is_division(@plan, answer) {
       every rect: Rect { answer.has(rect) == @key.has(rect) }
     }
+  }
+  // So has one who was handed blanks, whatever numbers they put in them.
+  claim is_division(@handout, @key)
+  claim every answer: List<Rect> {
+    if is_division(@handout, answer) {
+      every rect: Rect { answer.has(rect) == @key.has(rect) }
+    }
+  }
+  // The handout is the same hall. Each blank takes the place of a different number, which is gone.
+  claim identical(@handout.room, @plan.room)
+  claim every blank in @handout.blanks { @handout.blanks.count(other => other == blank) == 1 }
+  claim every blank in @handout.blanks {
+    any clue in @plan.clues { clue.square == blank }
+  }
+  claim every clue: Clue {
+    @handout.clues.has(clue) == (@plan.clues.has(clue) and not @handout.blanks.has(clue.square))
   }
   // Every table is a fact from a chosen times table, between its start and its end.
   claim every rect in @key {
@@ -46,15 +63,48 @@ spec fn is_in_lesson(lesson: Lesson, width: Int, height: Int) -> Bool {
 }
 
 // Returns none unless the key is an answer, suits the lesson and can be reached without guessing.
+// The plan has to show every number.
 pub fn Puzzle.checked(plan: Plan, key: List<Rect>, lesson: Lesson) -> Puzzle? {
   claim if result is some(puzzle) {
     identical(puzzle.plan, plan) and puzzle.key == key and puzzle.lesson == lesson
   }
 
+  if not plan.blanks.is_empty() { return none }
   if not plan.clues.all(clue => plan.room.is_floor(clue.square)) { return none }
-  if not plan.is_divided_by(key) or not key.all(rect => lesson.allows(rect)) { return none }
-  if not lesson.has_every_fact_in(key) { return none }
-  if not solver.surviving_positions(plan).all(position => key.has(position)) { return none }
+  if not key.all(rect => lesson.allows(rect)) or not lesson.has_every_fact_in(key) { return none }
+  if not is_only_answer(plan, key) { return none }
+  Puzzle { plan, handout: plan, key, lesson }
+}
+
+// Returns none unless each blank is on a different number, and the key can still be reached without
+// guessing.
+pub fn Puzzle.with_blanks(self, blanks: [Square]) -> Puzzle? {
+  claim if result is some(puzzle) {
+    identical(puzzle.plan, @plan)
+      and puzzle.key == @key
+      and puzzle.lesson == @lesson
+      and puzzle.handout.blanks == blanks
+  }
+
+  if not blanks.all(blank => @plan.clues.any(clue => clue.square == blank)) { return none }
+  if not blanks.all(blank => blanks.count(other => other == blank) == 1) { return none }
+  handout = @plan.hiding(blanks)
+  if not is_only_answer(handout, @key) { return none }
+  Puzzle { ..self, handout }
+}
+
+// Also false if it would take a guess to find the key.
+fn is_only_answer(plan: Plan, key: [Rect]) -> Bool {
+  claim if result {
+    is_division(plan, key) and every answer: List<Rect> {
+      if is_division(plan, answer) {
+        every rect: Rect { answer.has(rect) == key.has(rect) }
+      }
+    }
+  }
+
+  if not plan.is_divided_by(key) { return false }
+  if not solver.surviving_positions(plan).all(position => key.has(position)) { return false }
 
   prove every answer: List<Rect> {
     if is_division(plan, answer) {
@@ -64,7 +114,7 @@ pub fn Puzzle.checked(plan: Plan, key: List<Rect>, lesson: Lesson) -> Puzzle? {
     no_table_is_spare(plan, answer, key)
   }
 
-  Puzzle { plan, key, lesson }
+  true
 }
 
 // Such as "13 tables, 1 pillar, 4 alcoves and 1 pinwheel".

@@ -1,6 +1,5 @@
 import ./lesson { FactorPair }
 import ./pictures { plan_of, tables_of }
-import ./plan { Clue }
 
 fn lesson_of(times_tables: List<Int>) -> Lesson { Lesson { times_tables, up_to: 12 } }
 
@@ -50,4 +49,30 @@ test "refuses a key that lacks a fact, even if a table has its area" {
   expect Puzzle.checked(pinwheel_plan(), pinwheel_key(), has_them) is not none
   lacks_one = Lesson { ..has_them, facts: [FactorPair(1, 3), FactorPair(1, 4)] }
   expect Puzzle.checked(pinwheel_plan(), pinwheel_key(), lacks_one) is none
+}
+
+fn two_rows() -> Puzzle {
+  Puzzle.checked(plan_of(["3..", "..3"]), tables_of(["aaa", "bbb"]), lesson_of([3]))
+    else panic("it has one answer")
+}
+
+test "a blank takes the place of a number on the handout alone" {
+  expect two_rows().handout == two_rows().plan
+  made = two_rows().with_blanks([Square { x: 2, y: 1 }]) else panic("it has one answer")
+  expect made.handout == plan_of(["3..", "..?"])
+  expect made.plan == two_rows().plan and made.key == two_rows().key
+}
+
+test "refuses blanks that let in a second answer" {
+  expect plan_of(["?..", "..?"]).is_divided_by(tables_of(["abb", "abb"]))
+  expect two_rows().with_blanks([Square { x: 0, y: 0 }, Square { x: 2, y: 1 }]) is none
+}
+
+test "refuses a blank that's on no number, or is given twice" {
+  extra = each(Square { x: 0, y: 0 }, Square { x: 1, y: 1 }, Square { x: 9, y: 9 })
+  expect two_rows().with_blanks([Square { x: 0, y: 0 }, extra]) is none
+}
+
+test "refuses a plan that lacks a number for the key to show" {
+  expect Puzzle.checked(plan_of(["3..", "..?"]), two_rows().key, lesson_of([3])) is none
 }
