@@ -52,11 +52,17 @@ pub fn pillar(block: Rect) -> Html {
 
 // A ring takes up the edge of the square, so a long number in one is smaller.
 pub fn number(clue: Clue, is_ringed: Bool = false) -> Html {
-  (x, y) = center(clue.square.rect())
   var size = if clue.area < 100 { 56 } else { 44 }
   if is_ringed { size = min(size, 120 / "{clue.area}".size) }
+  print_on(clue.square, "{clue.area}", size)
+}
+
+pub fn blank(square: Square) -> Html { print_on(square, "?", 56) }
+
+fn print_on(square: Square, text: Str, size: Int) -> Html {
+  (x, y) = center(square.rect())
   """
-    <text class="number" x="{x}" y="{y + size * 36 / 100}" font-size="{size}" font-weight="bold" text-anchor="middle">{clue.area}</text>
+    <text class="number" x="{x}" y="{y + size * 36 / 100}" font-size="{size}" font-weight="bold" text-anchor="middle">{text}</text>
 
     """
 }

@@ -19,7 +19,7 @@ claim before key.draw(order, made) {
 }
 
 claim before worksheet.draw(order, plan) {
-  last maker.make(order) returned puzzle and identical(puzzle.plan, plan)
+  last maker.make(order) returned puzzle and identical(puzzle.handout, plan)
 }
 
 claim before io.save(_, svg, _) { was_drawn(svg) }
@@ -84,7 +84,7 @@ fn save_sheets(folder: Path, order: Order, made: Puzzle, may_replace: Bool) {
   answers = Sheet { path: "{folder}/{key_name(order)}", svg: key.draw(order, made) }
   handout = Sheet {
     path: "{folder}/{worksheet_name(order)}",
-    svg: worksheet.draw(order, made.plan),
+    svg: worksheet.draw(order, made.handout),
   }
 
   io.make_folders(folder)

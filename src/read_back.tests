@@ -61,9 +61,12 @@ pub fn plan_in(svg: Str) -> Plan {
     squares.push(Rect(whole(x) / 100, whole(y) / 100, 1, 1))
   }
 
-  clues = elements(svg, "number")
+  numbers = elements(svg, "number")
+  blanks = numbers.filter(text => content(text) == "?").map(text => square_of(text))
+  clues = numbers
+    .filter(text => content(text) != "?")
     .map(text => Clue { square: square_of(text), area: whole(content(text)) })
-  Plan { room: Room(40, 40, squares), clues }
+  Plan { room: Room(40, 40, squares), clues, blanks }
 }
 
 // A line on the floor, from one point to another, in floor units.

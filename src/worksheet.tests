@@ -1,5 +1,7 @@
+import ./geometry { Square }
 import ./lesson { FactorPair, Lesson }
 import ./pictures { plan_of }
+import ./plan { Clue }
 import ./read_back
 import ./sample
 
@@ -58,4 +60,23 @@ test "gives the pupil the rules and the hall's number, and nothing from the key"
     "Hall {seed} · worksheet",
   ]
   expect svg.contains("<title>Divide the Banquet Hall: worksheet for hall {seed}</title>")
+}
+
+const two_blanks: List<Square> = [Square { x: 2, y: 0 }, Square { x: 5, y: 1 }]
+
+test "shows a question mark on each blank, and says what it stands for" {
+  svg = draw(order_for([2, 3]), small_plan().hiding(two_blanks))
+  expect read_back.plan_in(svg).blanks == two_blanks
+  expect read_back.plan_in(svg).clues.map(clue => clue.area) == [6, 4]
+
+  var wording = read_back.wording(draw(order_for([2, 3]), small_plan())).map(line => "{line}")
+  wording.insert(6, "A “?” stands for its table's number, which you work out.")
+  expect read_back.wording(svg).map(line => "{line}") == wording
+}
+
+test "a blank's number leaves no trace, and nor does the order of the blanks" {
+  var other = small_plan()
+  other.clues[0] = Clue { square: two_blanks[0], area: each(9, 10, 144, 1024) }
+  expect draw(order_for([2]), other.hiding(two_blanks.reversed()))
+    == draw(order_for([2]), small_plan().hiding(two_blanks))
 }
