@@ -50,11 +50,25 @@ pub fn pillar(block: Rect) -> Html {
     """
 }
 
-// A ring takes up the edge of the square, so a long number in one is smaller.
 pub fn number(clue: Clue, is_ringed: Bool = false) -> Html {
-  var size = if clue.area < 100 { 56 } else { 44 }
-  if is_ringed { size = min(size, 120 / "{clue.area}".size) }
-  print_on(clue.square, "{clue.area}", size)
+  print_on(clue.square, "{clue.area}", number_size(clue, is_ringed))
+}
+
+// A ring takes up the edge of the square, so a long number in one is smaller.
+fn number_size(clue: Clue, is_ringed: Bool) -> Int {
+  size = if clue.area < 100 { 56 } else { 44 }
+  if is_ringed { min(size, 120 / "{clue.area}".size) } else { size }
+}
+
+// It's as long as the number, but stops short of a ring.
+pub fn underline(clue: Clue, is_ringed: Bool) -> Html {
+  (x, y) = center(clue.square.rect())
+  size = number_size(clue, is_ringed)
+  reach = if is_ringed { 19 } else { min(40, "{clue.area}".size * size * 30 / 100) }
+  """
+    <rect class="underline" x="{x - reach}" y="{y + size * 36 / 100 + 5}" width="{2 * reach}" height="6"/>
+
+    """
 }
 
 pub fn blank(square: Square) -> Html { print_on(square, "?", 56) }

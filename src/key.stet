@@ -1,4 +1,5 @@
-// The teacher's sheet: every table drawn and labeled, with the pinwheels and the facts picked out.
+// The teacher's sheet: every table drawn and labeled, with the pinwheels, the facts and the blanks
+// picked out.
 import markup
 import ./floor_art { ink, unit }
 import ./geometry { Rect, Square }
@@ -30,6 +31,7 @@ pub fn draw(order: Order, made: Puzzle) -> Text {
     is_marked = made.lesson.asks_for(rect)
     if is_marked { pieces.push(mark(rect, clue.square)) }
     pieces.push(floor_art.number(clue, is_ringed: is_marked))
+    if made.handout.blanks.has(clue.square) { pieces.push(floor_art.underline(clue, is_marked)) }
     pieces.push(lettering(label.fit(fact, rect, clue.square, largest_font)))
   }
 
@@ -91,9 +93,15 @@ fn lettering(fitted: label.Label) -> Html {
 fn teachers_notes(order: Order, made: Puzzle) -> Html {
   again = "To make it again: {order.command()}"
 
-  // The lines close up to make space for the facts.
+  // The lines close up to make space for the facts and the blanks.
   facts = order.lesson.facts_line()
-  rows = if facts is none { [610, 666, 722, 778] } else { [600, 647, 694, 788] }
+  has_blanks = not made.handout.blanks.is_empty()
+  rows: List<Int> = match (facts is not none, has_blanks) {
+    (false, false) => [610, 666, 722, 778]
+    (true, true) => [591, 633, 675, 717, 759, 797]
+    else => [600, 647, 694, 741, 788]
+  }
+
   """
     <text x="1050" y="500" font-size="60" font-weight="bold" letter-spacing="6" text-anchor="middle">ANSWER KEY</text>
     <g font-size="38">
@@ -101,16 +109,24 @@ fn teachers_notes(order: Order, made: Puzzle) -> Html {
     <text x="195" y="{rows[0]}" font-weight="bold">This hall has {made.census()}.</text>
     <text x="195" y="{rows[1]}">It's {grade.of(made.plan).describe()}.</text>
     <text x="195" y="{rows[2]}">Red and orange tables interlock in a pinwheel, around a pillar or a yellow table.</text>
-    {facts_note(facts)}<text x="195" y="{rows[3]}" font-size="{min(28, 3300 / again.size)}">{again}</text>
+    {facts_note(facts, rows[3])}{blanks_note(has_blanks, rows[rows.size - 2])}<text x="195" y="{rows[rows.size - 1]}" font-size="{min(28, 3300 / again.size)}">{again}</text>
     </g>
     """
 }
 
-fn facts_note(facts: Text?) -> Html {
+fn facts_note(facts: Text?, y: Int) -> Html {
   line = facts else return ""
   """
-    <text x="195" y="741" font-weight="bold">{line}</text>
-    <text x="1905" y="741" font-size="32" text-anchor="end">These have a ring and a heavy border.</text>
+    <text x="195" y="{y}" font-weight="bold">{line}</text>
+    <text x="1905" y="{y}" font-size="32" text-anchor="end">These have a ring and a heavy border.</text>
+
+    """
+}
+
+fn blanks_note(has_blanks: Bool, y: Int) -> Html {
+  if not has_blanks { return "" }
+  """
+    <text x="195" y="{y}">An underlined number is left blank on the worksheet, where it shows as “?”.</text>
 
     """
 }

@@ -64,3 +64,23 @@ test "the longest options stay on the paper" {
   width = read_back.content(line).size * read_back.attribute(line, "font-size") * 56 / 100
   expect read_back.attribute(line, "x") + width <= read_back.frame_of(svg).right
 }
+
+test "shows every number, underlines the blanks and says so, with or without facts" {
+  facts: List<FactorPair> = if each(false, true) { [FactorPair(2, 2)] } else { [] }
+  order = Order { ..sample.order(1), lesson: Lesson { ..sample.order(1).lesson, facts } }
+  whole =
+    Puzzle.checked(sample.made().plan, sample.made().key, order.lesson) else panic("it has it")
+  blanks = [Square { x: 1, y: 0 }, Square { x: 4, y: 2 }]
+  svg = draw(order, whole.with_blanks(blanks) else panic("it has one answer"))
+  plain = draw(order, whole)
+  expect read_back.elements(svg, "number") == read_back.elements(plain, "number")
+  expect Set.of(read_back.underlined_in(svg)) == Set.of(blanks)
+  expect read_back.underlined_in(plain).is_empty()
+
+  var wording = read_back.wording(plain).map(line => "{line}")
+  wording.insert(
+    wording.size - 2,
+    "An underlined number is left blank on the worksheet, where it shows as “?”.",
+  )
+  expect read_back.wording(svg).map(line => "{line}") == wording
+}

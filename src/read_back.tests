@@ -69,6 +69,10 @@ pub fn plan_in(svg: Str) -> Plan {
   Plan { room: Room(40, 40, squares), clues, blanks }
 }
 
+pub fn underlined_in(svg: Str) -> List<Square> {
+  elements(svg, "underline").map(line => square_of(line))
+}
+
 // A line on the floor, from one point to another, in floor units.
 pub data Stroke { start: (Int, Int), end: (Int, Int) }
 
