@@ -72,6 +72,7 @@ fn advice(order: Order, reason: GaveUp) -> Text {
       "these facts don't fit in a {size} hall. Try a larger --size, or fewer or smaller --facts."
     :cannot_tile => "found no {size} hall with a pillar, an alcove and a pinwheel for {wanted}. Try another --size{easier}, or add a smaller times table."
     :cannot_reach_level => "found no {order.level.name} puzzle for {wanted} in a {size} hall. Try another --level or --size{easier}."
+    :too_many_blanks => "found no way to leave {order.blanks.with_noun("number", "numbers")} of hall {order.seed} blank and keep one answer that needs no guessing. Try a smaller --blank."
   }
 }
 
@@ -137,6 +138,7 @@ fn main() -> u8 {
   Console.print("Hall {order.seed}: {made.census()}")
   Console.print("Level: {grade.of(made.plan).describe()}")
   if order.lesson.facts_line() is some(line) { Console.print(line) }
+  if order.blanks > 0 { Console.print("Blanks: {order.blanks}") }
   missing = order.lesson.missing_from(made.key)
   if not missing.is_empty() {
     noun = if missing.size == 1 { "table" } else { "tables" }

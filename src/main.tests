@@ -253,6 +253,64 @@ test "an order with facts doesn't replace another puzzle with its number" with s
   })
 }
 
+fn summary_of_hall_1(blanks_line: Str) -> CommandResult {
+  stdout = """
+    Hall 1: 19 tables, 4 pillars, 4 alcoves and 2 pinwheels
+    Level: medium, with 13 factor pairs and 47 positions to eliminate
+    {blanks_line}Saved hall-1-key.svg
+    Saved hall-1-worksheet.svg
+
+    """
+  CommandResult { stdout }
+}
+
+test "sheets with blanks replace those without only when told to, and a refusal keeps them"
+    with scenarios {
+  with_tool(() => {
+    sheets = ["hall-1-key.svg", "hall-1-worksheet.svg"]
+    expect run_command("--blank 3 --blank 0 --seed 1") == summary_of_hall_1("")
+    expect run_command("--seed 1") == summary_of_hall_1("")
+    expect_refusal(run_command("--blank 1 --seed 1"), sheets)
+    expect run_command("--blank 1 --seed 1 --replace") == summary_of_hall_1("Blanks: 1\n")
+
+    before = sheets.map(name => read_file(name))
+    refusal = run_command("--blank 20 --seed 1 --replace")
+    expect refusal.exit_code == 1 and refusal.stdout == "" and refusal.stderr.contains("--blank")
+    expect sheets.map(name => read_file(name)) == before
+    expect run_command("--blank 1 --seed 1") == summary_of_hall_1("Blanks: 1\n")
+  })
+}
+
+test "the summary counts the blanks, between the facts and the missing times tables"
+    with scenarios {
+  set_time_limit(120s)
+  with_tool(() => {
+    stdout = """
+      Hall 1: 20 tables, 1 pillar, 4 alcoves and 1 pinwheel
+      Level: easy, with 9 factor pairs and 46 positions to eliminate
+      Facts: 6 × 7, 7 × 8
+      Blanks: 1
+      Missing times table: 9
+      Saved hall-1-key.svg
+      Saved hall-1-worksheet.svg
+
+      """
+    expect run_command("-t 2-9 --facts 7x8,6x7 -l easy --blank 1 --seed 1")
+      == CommandResult { stdout }
+  })
+}
+
+test "more blanks than the hall can have exit with 1, save nothing and say what to try"
+    with scenarios {
+  count = each(15, 19, 20, Int.max_value())
+  with_tool(() => {
+    refusal = run_command("--blank {count} --seed 1")
+    expect refusal.exit_code == 1 and refusal.stdout == ""
+    expect refusal.stderr.contains("Try a smaller --blank")
+    expect read_file("hall-1-key.svg") is none and read_file("hall-1-worksheet.svg") is none
+  })
+}
+
 type Length = Int where 8 <= it <= 12
 
 test "the saved sheets keep every rule, by the book" (

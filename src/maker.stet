@@ -1,5 +1,6 @@
 // Makes a puzzle to order: draws a hall, tiles it and numbers it, until everything holds.
 import random
+import ./blanking
 import ./geometry { Rect }
 import ./grade { Level }
 import ./lesson { Lesson }
@@ -25,9 +26,18 @@ const squares_before_shrinking = 12_000
 const squares_per_shrink = 1_500
 
 pub type Side = Int where min_side <= it <= max_side
+pub type BlankCount = Int where it >= 0
 
-// The room, with its alcoves, fits within `width` by `height` squares.
-pub data Order { lesson: Lesson, width: Side, height: Side, level: Level, seed: Int }
+// The room, with its alcoves, fits within `width` by `height` squares. The worksheet leaves
+// `blanks` of its numbers blank.
+pub data Order {
+  lesson: Lesson,
+  width: Side,
+  height: Side,
+  level: Level,
+  seed: Int,
+  blanks: BlankCount = 0,
+}
 
 // The options that place this order.
 pub fn Order.command(self) -> Text {
@@ -35,10 +45,11 @@ pub fn Order.command(self) -> Text {
   from = if @lesson.from == 1 { "" } else { " --from {@lesson.from}" }
   pairs = @lesson.facts.map(fact => "{fact.smaller}x{fact.larger}").join(",")
   facts = if pairs.is_empty() { "" } else { " --facts {pairs}" }
-  "-t {tables}{from} --up-to {@lesson.up_to}{facts} -s {@width}x{@height} -l {@level.name} --seed {@seed}"
+  blank = if @blanks == 0 { "" } else { " --blank {@blanks}" }
+  "-t {tables}{from} --up-to {@lesson.up_to}{facts} -s {@width}x{@height} -l {@level.name}{blank} --seed {@seed}"
 }
 
-pub type GaveUp = facts_too_large | cannot_tile | cannot_reach_level
+pub type GaveUp = facts_too_large | cannot_tile | cannot_reach_level | too_many_blanks
 
 // A size that leaves space for a pinwheel of middling tables, for the largest times table and for
 // the facts.
@@ -91,6 +102,8 @@ pub fn make(order: Order) -> Puzzle {
       and result.plan.room.bounds() == Rect(0, 0, order.width, order.height)
   }
 
+  claim if succeeds { result.handout.blanks.size == order.blanks }
+
   claim if succeeds {
     has_pillar(result.plan.room)
       and has_alcove(result.plan.room)
@@ -116,7 +129,12 @@ pub fn make(order: Order) -> Puzzle {
     if not room.is_hall() or pinwheel.find_all(room, tables).is_empty() { continue }
 
     if numbering.number(room, tables, order.level, edit rng) is some(plan) {
-      return Puzzle.checked(plan, tables, order.lesson) else panic("a numbered plan has one answer")
+      made = Puzzle.checked(plan, tables, order.lesson) else panic("a numbered plan has one answer")
+      if order.blanks == 0 { return made }
+
+      // The blanks come last, so that they can't change the hall.
+      blanks = blanking.choose(made, order.blanks, edit rng) else fail GaveUp.too_many_blanks
+      return made.with_blanks(blanks) else panic("the blanks leave one answer")
     }
 
     // A smaller room may still reach the level, so an oversized one doesn't use up a try.

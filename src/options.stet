@@ -4,7 +4,7 @@ import system
 import ./geometry { Rect }
 import ./grade { Level }
 import ./lesson { FactorPair, Lesson, Multiplier }
-import ./maker { Order, Side }
+import ./maker { BlankCount, Order, Side }
 
 const max_facts = 6
 
@@ -19,6 +19,7 @@ pub data Options {
   // the most squares across and down (default: to suit the times tables and facts)
   size: RoomSize?,
   level: Level = :medium,  // how much there is to eliminate
+  blank: BlankCount = 0,   // how many of the worksheet's numbers to show as "?"
   seed: Int?,              // the same seed and options make the same puzzle (default: random)
   out: cli.File?,          // the folder to save in (default: this one)
   replace: Bool,           // replace any sheets there that have the same hall number
@@ -139,5 +140,5 @@ pub fn Options.order(self, seed: Int) -> Order {
   lesson = @lesson()
   side = maker.usual_side(lesson)
   size = @size else RoomSize { width: side, height: side }
-  Order { lesson, width: size.width, height: size.height, level: @level, seed }
+  Order { lesson, width: size.width, height: size.height, level: @level, seed, blanks: @blank }
 }

@@ -25,13 +25,15 @@ test "each option reaches the order" {
     facts: [FactList.read("8x7") else panic("it's a fact")],
     size: RoomSize.read("11x13"),
     level: :hard,
+    blank: 2,
     seed: none,
     out: none,
     replace: false,
   }
 
   lesson = Lesson { times_tables: [3, 7], from: 4, up_to: 9, facts: [FactorPair(7, 8)] }
-  expect chosen.order(5) == Order { lesson, width: 11, height: 13, level: :hard, seed: 5 }
+  expect chosen.order(5)
+    == Order { lesson, width: 11, height: 13, level: :hard, seed: 5, blanks: 2 }
 }
 
 test "the times tables that the key prints read back as the same ones" (wanted: [Bool; 40]) {
@@ -161,5 +163,21 @@ test "a fact is ordered just when one way round is in its times table, and it is
     is_allowed = (a is 1 | 4 and from <= b <= 5) or (b is 1 | 4 and from <= a <= 5)
     run = run_command("-t 1,4 --from {from} --up-to 5 --facts {a}x{b}")
     expect run.exit_code == if is_allowed and a * b > 1 { 0 } else { 2 }
+  })
+}
+
+test "the last --blank wins, and is given in the key's options unless it's 0" with scenarios {
+  scenarios.run(print_order, autostart: false, () => {
+    expect run_command("--blank 5 --blank 3 -s 8x8").stdout
+      == "2 3 4 5\n-t 2-5 --up-to 12 -s 8x8 -l medium --blank 3 --seed 0\n"
+    expect run_command("--blank 3 --blank 0") == run_command("")
+  })
+}
+
+test "a --blank that isn't a whole number from 0 up exits with 2, and is named" with scenarios {
+  options = each("--blank -1", "--blank three", "--blank 1.5", "--blank 2,3", "--blank=", "--blank")
+  scenarios.run(print_order, autostart: false, () => {
+    refusal = run_command(options)
+    expect refusal.exit_code == 2 and refusal.stdout == "" and refusal.stderr.contains("--blank")
   })
 }
