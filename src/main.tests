@@ -311,6 +311,42 @@ test "more blanks than the hall can have exit with 1, save nothing and say what 
   })
 }
 
+test "a worksheet with blanks is the same hall, with one answer, and the key underlines them"
+    with scenarios {
+  set_time_limit(120s)
+  order = each("-s 10x10 -l easy", "-s 12x12 -l hard", "-t 2-4 --facts 2x2,2x3 -s 10x10")
+  count = each(3, 4, 6)
+  seed = each(1..=3)
+  with_tool(() => {
+    plain = run_command("{order} --seed {seed} -o plain")
+    run = run_command("{order} --seed {seed} --blank {count}")
+    expect run.exit_code == 0 and run.stdout.contains("\nBlanks: {count}\n")
+    expect run.stdout.replace("Blanks: {count}\n", "") == plain.stdout
+
+    handout = read_back.plan_in(read_file("hall-{seed}-worksheet.svg") else panic("it was saved"))
+    answer_key = read_file("hall-{seed}-key.svg") else panic("it was saved")
+    plain_key = read_file("plain/hall-{seed}-key.svg") else panic("it was saved")
+    for class in ["floor", "table", "number", "label", "mark", "ring"] {
+      expect read_back.elements(answer_key, class) == read_back.elements(plain_key, class)
+    }
+
+    whole = read_back.plan_in(answer_key)
+    underlined = read_back.underlined_in(answer_key)
+    expect handout.blanks.size == count and underlined.size == count
+    expect Set.of(handout.blanks) == Set.of(underlined)
+    expect handout.room == whole.room and handout.clues.size == whole.clues.size - count
+    expect Set.of(handout.clues)
+      == Set.of(whole.clues.filter(clue => not underlined.has(clue.square)))
+
+    tables = read_back.elements(answer_key, "table").map(cloth => read_back.rect_of(cloth))
+    expect brute_force.answers(handout).map(answer => Set.of(answer)) == [Set.of(tables)]
+
+    // This would be refused if either sheet differed by a byte.
+    command = answer_key.cut_text("To make it again: ").1 else panic("the key has them")
+    expect run_command(command.cut('<').0) == run
+  })
+}
+
 type Length = Int where 8 <= it <= 12
 
 test "the saved sheets keep every rule, by the book" (

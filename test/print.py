@@ -17,6 +17,11 @@ ORDERS = [
     LONGEST + " --from 2 --facts 10x10,10x11,10x12,10x13,11x11,11x12",
     "--facts 1x2,1x3,2x2,2x3 -s 8x8 --seed 3",
     "-t 2,3,32 --up-to 32 --facts 32x32 --seed 4",
+    # The fullest panels, and underlines in rings and in the smallest squares.
+    "--blank 4 --seed 1",
+    LONGEST + " --from 2 --facts 10x10,10x11,10x12,10x13,11x11,11x12 --blank 20",
+    "--facts 1x2,1x3,2x2,2x3,3x4 -s 9x9 --blank 4 --seed 3",
+    "-s 40x40 -l hard --blank 50 --seed 1",
 ]
 
 # The boxes of the sheet, its panel, its wall and each piece of text, as [left, top, right, bottom].
@@ -38,6 +43,7 @@ MEASURE = """(() => {
     panel: box(all("rect[rx='24']")[0]),
     wall: box(wall, 18),
     marks: all(".mark, .ring").map(each => [1, -1].map(side => box(each, side * each.getAttribute("stroke-width") / 2))),
+    underlines: all(".underline").map(each => box(each)),
     texts: all("text").map(each => [each.textContent, !!each.closest(".plan"), box(each, 0, 0.15)]),
   }
 })()"""
@@ -103,6 +109,11 @@ def faults(browser):
             yield f"{text!r} overlaps the plan"
         if any(overlaps(box, outside) and not contains(inside, box) for outside, inside in seen["marks"]):
             yield f"{text!r} crosses a fact's mark"
+        if any(overlaps(box, line) for line in seen["underlines"]):
+            yield f"{text!r} touches an underline"
+    for line in seen["underlines"]:
+        if any(overlaps(line, outside) and not contains(inside, line) for outside, inside in seen["marks"]):
+            yield "an underline crosses a fact's mark"
     for a, b in itertools.combinations(seen["texts"], 2):
         if overlaps(a[2], b[2]):
             yield f"{a[0]!r} overlaps {b[0]!r}"

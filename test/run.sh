@@ -22,6 +22,14 @@ check --tables 2-12 --from 3 --facts 6x7,6x9,7x8,7x9,8x8,9x9 --level hard
 check --tables 11 --level hard
 check --tables 12 --level easy
 
+# The most blanks that the largest room is known to take, and then one more.
+check --size 40x40 --level hard --blank 59
+[ "$(grep -c '>?<' sheets/hall-1-worksheet.svg)" = 59 ] || fail "the worksheet's blanks"
+[ "$(grep -c 'class="underline"' sheets/hall-1-key.svg)" = 59 ] || fail "the key's underlines"
+code=0
+"$PROGRAM" --size 40x40 --level hard --blank 60 --seed 1 --out nothing 2> message || code=$?
+[ "$code" = 1 ] && [ ! -e nothing ] || fail "too many blanks should exit with 1, and save nothing"
+
 # With no options, it picks a seed and saves here.
 "$PROGRAM" > summary
 seed=$(sed -n 's/^Hall \([0-9]*\):.*/\1/p' summary)
