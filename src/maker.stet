@@ -134,6 +134,7 @@ pub fn make(order: Order) -> Puzzle {
 
       // The blanks come last, so that they can't change the hall.
       blanks = blanking.choose(made, order.blanks, edit rng) else fail GaveUp.too_many_blanks
+      if blanks.size != order.blanks { panic("the search keeps the number of blanks") }
       return made.with_blanks(blanks) else panic("the blanks leave one answer")
     }
 

@@ -110,17 +110,74 @@ pub fn Plan.positions_for(self, clue: Clue) -> List<Rect> {
   found
 }
 
+spec fn is_blank_position(plan: Plan, blank: Square, rect: Rect) -> Bool {
+  claim if result { plan.room.bounds().contains(rect) }
+
+  prove if is_table(plan, rect) and is_under(blank, rect) {
+    plan.room.is_floor(Square { x: rect.left, y: rect.top })
+      and plan.room.is_floor(Square { x: rect.right - 1, y: rect.bottom - 1 })
+  }
+
+  plan.blanks.has(blank) and is_table(plan, rect) and is_under(blank, rect)
+}
+
+// The order in which a blank's positions are tried: each side moves outward, the bottom fastest.
+spec fn grows_before(rect: Rect, left: Int, right: Int, top: Int, bottom: Int) -> Bool {
+  rect.left > left
+    or (rect.left == left
+      and (rect.right < right
+        or (rect.right == right
+          and (rect.top > top or (rect.top == top and rect.bottom < bottom)))))
+}
+
 // Every place where a blank's table could stand, if there were no other tables.
 fn Plan.positions_for_blank(self, blank: Square) -> List<Rect> {
+  claim every rect: Rect {
+    if is_blank_position(self, blank, rect) { result.has(rect) }
+  }
+
   var found = List<Rect>()
   for left in reverse 0..blank.x + 1 {
+    invariant every rect: Rect {
+      if is_blank_position(self, blank, rect) and rect.left >= left { found.has(rect) }
+    }
+
     for right in blank.x + 1..@room.bounds().right + 1 {
-      // A rectangle that runs into something can't be made to fit by growing.
-      if not @fits(Rect { ..blank.rect(), left, right }) { break }
+      invariant every rect: Rect {
+        if is_blank_position(self, blank, rect)
+            and grows_before(rect, left, right, blank.y, blank.y + 1) {
+          found.has(rect)
+        }
+      }
+
+      row = Rect { ..blank.rect(), left, right }
+      if not @fits(row) {
+        proof growing_never_helps(self, blank, row)
+        break
+      }
+
       for top in reverse 0..blank.y + 1 {
+        invariant every rect: Rect {
+          if is_blank_position(self, blank, rect)
+              and grows_before(rect, left, right, top - 1, blank.y + 1) {
+            found.has(rect)
+          }
+        }
+
         for bottom in blank.y + 1..@room.bounds().bottom + 1 {
+          invariant every rect: Rect {
+            if is_blank_position(self, blank, rect)
+                and grows_before(rect, left, right, top, bottom) {
+              found.has(rect)
+            }
+          }
+
           position = Rect { left, top, right, bottom }
-          if not @fits(position) { break }
+          if not @fits(position) {
+            proof growing_never_helps(self, blank, position)
+            break
+          }
+
           found.push(position)
         }
       }
@@ -144,7 +201,24 @@ pub fn Plan.positions(self) -> List<Rect> {
     found.append(@positions_for(clue))
   }
 
-  for blank in @blanks { found.append(@positions_for_blank(blank)) }
+  for at, blank in @blanks {
+    invariant every rect: Rect {
+      if (any clue in @clues { is_position(self, clue, rect) })
+          or (any done in @blanks[..at] { is_blank_position(self, done, rect) }) {
+        found.has(rect)
+      }
+    }
+
+    found.append(@positions_for_blank(blank))
+  }
 
   found
+}
+
+// A rectangle around a blank that runs into something can't be made to fit by growing.
+proof fn growing_never_helps(plan: Plan, blank: Square, small: Rect) {
+  require is_under(blank, small), not is_table(plan, small)
+  claim every rect: Rect {
+    if rect.contains(small) { not is_blank_position(plan, blank, rect) }
+  }
 }
