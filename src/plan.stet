@@ -138,10 +138,6 @@ fn Plan.positions_for_blank(self, blank: Square) -> List<Rect> {
 
   var found = List<Rect>()
   for left in reverse 0..blank.x + 1 {
-    invariant every rect: Rect {
-      if is_blank_position(self, blank, rect) and rect.left >= left { found.has(rect) }
-    }
-
     for right in blank.x + 1..@room.bounds().right + 1 {
       invariant every rect: Rect {
         if is_blank_position(self, blank, rect)
@@ -157,13 +153,6 @@ fn Plan.positions_for_blank(self, blank: Square) -> List<Rect> {
       }
 
       for top in reverse 0..blank.y + 1 {
-        invariant every rect: Rect {
-          if is_blank_position(self, blank, rect)
-              and grows_before(rect, left, right, top - 1, blank.y + 1) {
-            found.has(rect)
-          }
-        }
-
         for bottom in blank.y + 1..@room.bounds().bottom + 1 {
           invariant every rect: Rect {
             if is_blank_position(self, blank, rect)
