@@ -53,10 +53,13 @@ None.
 - A `--from` above 40 isn't a wrong option, but no table can have it, so the run exits with 1.
 - The worksheet's heading names the times tables even when they came from `--facts`, so
   `--facts 7x8` is headed "Times tables 7, 8". With `-t`, the heading gives no hint of the facts.
-- The key's options always give `-t`, and leave out `--from 1`.
+- The key's options always give `-t`, and leave out `--from 1` and `--blank 0`.
 - A puzzle can be solved by elimination alone. One that needs a guess is treated as ambiguous.
 - So a hall can have N blanks only if elimination alone still solves it with N of them. If it can't,
   the run exits with 1, and no other hall is tried.
+- Any number may be left blank, a fact's too. The blanks of `--blank 3` needn't be among those of
+  `--blank 4`.
+- A `--blank` too large for 64 bits exits with 2, as for the other options.
 - No table is a single square, even in the 1 times table.
 - The tiler favors using every chosen times table, but some may be missing. The sheets' heading
   still names them all.

@@ -11,6 +11,7 @@ Build it with `stet build -o banquet`. Then:
     ./banquet                                      # times tables 2 to 5, medium
     ./banquet --tables 7 --level easy --out monday
     ./banquet --tables 6-9 --from 3 --facts 7x8,6x7
+    ./banquet --seed 7 --blank 4 --out quick       # hall 7, with four numbers shown as "?"
     ./banquet --tables 2,5,10 --up-to 10 --size 12x14 --level hard --seed 42
 
 The last one saves hall-42-key.svg and hall-42-worksheet.svg. Open them in a browser to print them.
@@ -25,6 +26,7 @@ squares print at 4 mm, and the key's smallest labels are in type of just under 4
 | `--facts` | up to six facts that the puzzle must have, such as `7x8,6x7` | none |
 | `-s`, `--size` | the most squares across and down, from `6x6` to `40x40` | to suit the times tables, `--from` and the facts |
 | `-l`, `--level` | `easy`, `medium` or `hard` | `medium` |
+| `--blank` | how many of the worksheet's numbers to show as "?" | 0 |
 | `--seed` | the hall's number: the same seed and options make the same puzzle | random |
 | `-o`, `--out` | the folder to save in | this one |
 | `--replace` | replace any sheets there that have the same hall number | keep them |
@@ -40,6 +42,16 @@ fact, and a 4 by 6 table doesn't serve 3x8. Its numbers are from 1 to 40. It can
 times tables, `--from` and `--up-to` have to allow it one way round. The summary and the key list
 the facts, and the key gives each table that is one of them a heavy border and a ring around its
 number. The worksheet says nothing of the facts, or of `--from`.
+
+With `--blank`, you get the hall that the same order makes without it, with that many numbers shown
+as "?" for the pupil to work out. The key underlines them, and the summary counts them. The blanks
+are picked so that there's still one answer, whatever a "?" is taken to be, and it needs no guess.
+The level and its counts are those with every number showing. The file names are the same too, so
+to keep both versions, give each its own `--out`.
+
+Most halls can have about half of their numbers blank. If no way is found to leave as many as you
+asked for, nothing is saved, and the message suggests a smaller `--blank`. A few blanks add almost
+no time, and the most that a 40 by 40 room can take may add ten seconds.
 
 A puzzle may lack some of the times tables that you chose. It's still saved, and the summary lists
 them in a line such as `Missing times tables: 7, 8, 9`. A times table is present if some table has
@@ -81,7 +93,7 @@ eliminate, a medium one fewer than 60, and a hard one 60 or more. The key prints
 src/maker.stet sketches a hall, sets out pinwheels and tiles around them, forcing in any facts, and
 then moves the numbers until the level is right and the solver is left with one answer. If that
 fails, it starts again with a new tiling. src/plan.stet defines an answer, and src/puzzle.stet
-checks the key against it.
+checks the key against it. src/blanking.stet then picks any blanks, and they're checked likewise.
 
 ## What's proved and what's tested
 The search isn't proved. What it finds is checked on every run, and the run tries again or stops if
@@ -89,16 +101,20 @@ a check fails. **It's proved that in any puzzle that passes those checks:**
 - The key covers each floor square exactly once, and never a pillar or a wall.
 - Each table holds exactly one number, which is its area, and no number is left over.
 - There's no other answer, even with shapes from outside the chosen times tables.
+- The plan that the worksheet is drawn from has the same room and numbers as the key's, except that
+  exactly `--blank` of the numbers are gone, each with a blank on its square.
+- The key is that plan's only answer too, even if a blank is taken for any other number.
 - Each table has a chosen times table as one side, and from `--from` to `--up-to` as the other.
 - Each fact in `--facts` is the shape of a table, one way round or the other.
 - The room fits within `--size`, and has a pillar, an alcove and a pinwheel, as NOTES.md describes
   them.
-- The puzzle has the level that was asked for, with its factor pairs and positions counted as above.
+- With every number showing, the puzzle has the level that was asked for, with its factor pairs and
+  positions counted as above.
 
 **Two things are proved about the sheets, and both stop short of the SVG text:**
 - A run makes one puzzle, and saves only what was drawn from it. The worksheet is drawn from the
-  floor and the numbers, without the key. That the drawings are faithful, and that both are saved,
-  each under its own name, is only tested.
+  floor, the numbers that show and the blanks' squares, without the key or the blanks' numbers. That
+  the drawings are faithful, and that both are saved, each under its own name, is only tested.
 - The place that's worked out for a floor of up to 40 by 40 is within the sheet's sides, between the
   panel and the footer, with squares of at least 45 page units. That the sheets put it there, and
   that 45 units print at 4 mm, is only tested.
@@ -120,14 +136,18 @@ a check fails. **It's proved that in any puzzle that passes those checks:**
   slow/facts_in_time.sh, which times orders with `--from` and `--facts`. Neither is in the gate.
 - That the summary and the key list the facts, and that the worksheet shows no trace of them or of
   `--from`.
+- That `--blank` doesn't change the hall, and that the key underlines just the worksheet's blanks.
+- That blanks are found whenever the hall can have that many. On small halls, the search is compared
+  with trying every choice. It gives up after a fixed amount of work, so in a large hall it could
+  miss a choice that's at the very limit.
 - That no pillar, alcove or pinwheel is missed from the key's counts, or counted twice. These and
   the grade are compared with slow models of the rules' words, in src/by_the_book.tests.
 - What's on the sheets: the floor, walls, pillars, numbers, labels, colors, wording and hall number.
   The tests read a saved worksheet back, solve it by brute force, and compare it with the saved key.
   One pair of sheets, in src/golden, was checked by eye and has to come out the same.
-- That a sheet prints on one page, with nothing cut off, and no text overlapping other text or a
-  fact's mark. test/print.py prints nine pairs from Chromium, if that's installed. No other browser
-  has been tried.
+- That a sheet prints on one page, with nothing cut off, and no text overlapping other text, an
+  underline or a fact's mark. test/print.py prints 13 pairs from Chromium, if that's installed. No
+  other browser has been tried.
 - That without `--replace`, a run saves neither sheet if one that differs is there, and otherwise
   leaves both.
 - That a failed save, a crash or a second run never leaves a worksheet beside another puzzle's key.
