@@ -101,9 +101,8 @@ a check fails. **It's proved that in any puzzle that passes those checks:**
 - The key covers each floor square exactly once, and never a pillar or a wall.
 - Each table holds exactly one number, which is its area, and no number is left over.
 - There's no other answer, even with shapes from outside the chosen times tables.
-- The plan that the worksheet is drawn from has the same room and numbers as the key's, except that
-  exactly `--blank` of the numbers are gone, each with a blank on its square.
-- The key is that plan's only answer too, even if a blank is taken for any other number.
+- The pupil's puzzle has the key's room and numbers, with exactly `--blank` of them left blank.
+- With those blanks, the key is still the only answer, whatever numbers a pupil puts in them.
 - Each table has a chosen times table as one side, and from `--from` to `--up-to` as the other.
 - Each fact in `--facts` is the shape of a table, one way round or the other.
 - The room fits within `--size`, and has a pillar, an alcove and a pinwheel, as NOTES.md describes
@@ -111,43 +110,41 @@ a check fails. **It's proved that in any puzzle that passes those checks:**
 - With every number showing, the puzzle has the level that was asked for, with its factor pairs and
   positions counted as above.
 
-**Two things are proved about the sheets, and both stop short of the SVG text:**
-- A run makes one puzzle, and saves only what was drawn from it. The worksheet is drawn from the
-  floor, the numbers that show and the blanks' squares, without the key or the blanks' numbers. That
-  the drawings are faithful, and that both are saved, each under its own name, is only tested.
-- The place that's worked out for a floor of up to 40 by 40 is within the sheet's sides, between the
-  panel and the footer, with squares of at least 45 page units. That the sheets put it there, and
-  that 45 units print at 4 mm, is only tested.
+That a pupil never has to guess is checked on every run, by a solver that only eliminates.
 
 **It's also proved that:**
-- Without `--replace`, a run removes no file, and saves only by a call that refuses a name that's
-  taken.
-- The list of missing times tables has just the chosen ones that no table serves. That the summary
-  prints it for the saved puzzle, in rising order, is only tested.
-- The multiplication that's worked out for a table's label is its two sides: a chosen times table,
-  and then a number from `--from` to `--up-to`. That the key prints it so is only tested.
-- A table is picked for marking just when it's the shape of one of the facts. That the key draws the
-  marks on those tables is only tested.
-- Nothing is printed before a sheet is saved, so a closed pipe can't lose one.
+- A run makes one puzzle, and saves only what was drawn from it. The worksheet is drawn from the
+  options and the pupil's puzzle, which holds neither the key nor the blanks' numbers.
+- A floor of up to 40 by 40 is given a place on the sheet that holds all of it.
+- A table's label multiplies its two sides: a chosen times table, and then a number from `--from` to
+  `--up-to`.
+- A table is picked for marking just when it's the shape of one of the facts.
+- The list of missing times tables has just the chosen ones that no table serves.
+- Without `--replace`, a run removes no file, and saves over none.
+- The summary is printed only after the saving, so a closed pipe can't lose a sheet.
 
-**Only tested:**
+These proofs cover what the program works out. **That the sheets and the summary show it faithfully
+is only tested.**
+
+**Also only tested:**
 - That the search finds a puzzle in good time, and that the options are read correctly. After a
   change to the search, run slow/every_order.sh, which tries large rooms, and
   slow/facts_in_time.sh, which times orders with `--from` and `--facts`. Neither is in the gate.
 - That the summary and the key list the facts, and that the worksheet shows no trace of them or of
   `--from`.
-- That `--blank` doesn't change the hall, and that the key underlines just the worksheet's blanks.
-- That blanks are found whenever the hall can have that many. On small halls, the search is compared
-  with trying every choice. It gives up after a fixed amount of work, so in a large hall it could
-  miss a choice that's at the very limit.
+- That `--blank` doesn't change the hall, that the key underlines just the worksheet's blanks, and
+  that the worksheet's file has no trace of their numbers.
+- That blanks are found whenever the hall can have that many and still need no guess. On small
+  halls, the search is compared with trying every choice. It gives up after a fixed amount of work,
+  so in a large hall it could miss a choice that's at the very limit.
 - That no pillar, alcove or pinwheel is missed from the key's counts, or counted twice. These and
   the grade are compared with slow models of the rules' words, in src/by_the_book.tests.
 - What's on the sheets: the floor, walls, pillars, numbers, labels, colors, wording and hall number.
   The tests read a saved worksheet back, solve it by brute force, and compare it with the saved key.
   One pair of sheets, in src/golden, was checked by eye and has to come out the same.
-- That a sheet prints on one page, with nothing cut off, and no text overlapping other text, an
-  underline or a fact's mark. test/print.py prints 13 pairs from Chromium, if that's installed. No
-  other browser has been tried.
-- That without `--replace`, a run saves neither sheet if one that differs is there, and otherwise
-  leaves both.
+- That a sheet prints on one page, with squares of at least 4 mm, nothing cut off, and no text
+  overlapping other text, an underline or a fact's mark. test/print.py prints 13 pairs from
+  Chromium, if that's installed. No other browser has been tried.
+- That both sheets are saved, each under its own name, and that without `--replace`, neither is
+  saved if one that differs is there.
 - That a failed save, a crash or a second run never leaves a worksheet beside another puzzle's key.
