@@ -44,3 +44,48 @@ README.md or NOTES.md allows each of these.
   short, a link, a folder or a pipe by a sheet's name, and a full standard output. Four runs at once
   with different blanks, with and without `--replace`, always left a pair with equal numbers of
   blanks and underlines.
+
+## 2027-01-07, at 3224bf4, a second look
+One more bug of time. No wrong sheet was found. The program is the same as in the review above.
+
+### Bug: two times tables can take four minutes, where README.md says half a minute
+- **Input:** `-t 10,20 --seed 5`, with the default size and level.
+- **Right answer:** the sheets in seconds. README.md gives "half a minute" for a large room, and
+  none of its warnings of minutes covers an order that's met, has two times tables and has no
+  `--from` or `--facts`. Seconds would do: the same order with `-s 30x30` takes 2.6 s, and that hall
+  fits in the default 36x36. `-t 10 --seed 5` takes 2.4 s.
+- **What it did:** it saved them after 232 s, with nothing else running, and printed nothing
+  meanwhile.
+- **How often:** 5 of 11 runs of `-t 10,20` took over 30 s: seeds 3 (35 s), 5 and 29 (90 s), seed 28
+  at `easy` (68 s) and seed 30 at `hard` (41 s). `-t 12,24 -l easy --seed 34` took 144 s. Those ran
+  four at a time on four cores. No plain list of times tables up to 12 was slow.
+- **A smaller miss:** `-t 2-12 --from 12 -l easy --seed 43` takes 32 s by itself, where README.md
+  gives `--from 12` "up to 20 seconds".
+
+### For the owner to decide
+README.md or NOTES.md allows each of these.
+- **A narrow room may be found lying down, and not standing up.** For seeds 1 to 3, `-t 7 -s 40x8`
+  saves a puzzle. `-t 7 -s 8x40` exits with 1 after about 19 s, though the same hall turned on its
+  side would do. Should the run try that, or the message suggest it?
+- **The key can show more pinwheels than it counts.** `--facts 6x6 -l easy --seed 148` says "2
+  pinwheels", but each of its three pillars has red and orange tables interlocking around it. The
+  middle one shares tables with the others. 9 of 799 keys were like this. Should it count?
+- **Nothing can be saved on a disk that can't lock a folder,** as may be so of a school's shared
+  drive. With that failure injected, the run exits with 3 and says only "the disk or system doesn't
+  support that". No real shared drive was tried. Should the message suggest another `--out`?
+- **A full disk also makes `--replace` lose the old worksheet,** and so does a key that may not be
+  written. Both were injected. This adds to the first question in the review above: checking both
+  names first wouldn't help with a full disk.
+
+### What was tried
+- 881 timed orders. They had every single fact up to 12x12 at each level, each times table up to 12
+  with a low `--up-to`, rooms from 6x6 to 12x40, times tables above 12, the slow rows of README.md's
+  table of times, and four blanks in large tables. None panicked.
+- For 799 saved pairs, a separate script worked out the walls, pillars, alcoves and pinwheels from
+  the SVG. The drawing, colors and counts agreed with NOTES.md. 150 of those pairs went through
+  test/print.py's checks in Chromium, and 18 keys were looked at.
+- 106 real saves with a system call made to fail, or the run killed at it, with and without
+  `--replace`. None left part of a sheet, or a worksheet beside another puzzle's key. Running the
+  order again always mended the folder, and left no stray file.
+- `--replace` where the sheets are symbolic or hard links to another folder's pair, which was never
+  changed. About 55 ways to spell or repeat the options, and to name the folder.
