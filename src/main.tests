@@ -602,6 +602,17 @@ test "whatever fails, a worksheet is never left beside another puzzle's key" wit
   })
 }
 
+test "a folder by the key's name stops --replace, and the old worksheet is kept" with scenarios {
+  with_tool(() => {
+    write_file("hall-1-key.svg/note.txt", "mine\n")
+    write_file("hall-1-worksheet.svg", "old")
+    run = run_command("--seed 1 --replace")
+    expect run.exit_code == 3 and run.stdout == "" and run.stderr.contains("hall-1-key.svg")
+    expect read_file("hall-1-worksheet.svg") == "old"
+    expect read_file("hall-1-key.svg/note.txt") == "mine\n"
+  })
+}
+
 test "two runs that replace at once leave a worksheet and a key that match" with scenarios {
   set_time_limit(120s)
   with_tool(() => {
