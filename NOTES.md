@@ -28,6 +28,7 @@ None.
 16. A blank's number can't be read from the worksheet, even by opening its file as text.
 17. An order with `--blank` at 0, or without it, prints and saves just what it did before there was
     such an option.
+18. A `--replace` that can't write both new sheets leaves both old ones as they were.
 
 ## Other rules
 - A table's shape, and not only its area, comes from a chosen times table. With only the 12 times
@@ -71,5 +72,9 @@ None.
 - Anything else by a sheet's name, such as a folder or a broken link, stops a run as a sheet that
   differs does. So does a file that can't be read. A random seed is refused like any other.
 - Runs take turns to save in a folder, so of two different puzzles racing for one number, just one
-  is saved. A run that fails may leave a key alone. With `--replace`, the old worksheet may be gone.
+  is saved. A run that fails may leave a key alone.
+- `--replace` replaces a key only if it's a file that may be written, and a worksheet unless it's a
+  folder with something in it. A link by the worksheet's name is replaced, and not what it leads to.
+- A `--replace` that's killed, or whose disk won't remove them, may leave hidden files whose names
+  begin with `.banquet-`. The next `--replace` in that folder removes them.
 - `--out` through a link that leaves the current folder is refused.

@@ -62,6 +62,10 @@ If the folder has a file by the name of either sheet, and it differs in any way 
 would save there, nothing is saved unless you say `--replace`. That includes a sheet that you
 edited, or that an earlier version drew. A sheet that's identical is left as it is.
 
+With `--replace`, if either new sheet can't be written, or something by either name can't be
+replaced, both old sheets stay as they were. If a later failure costs you an old sheet, the message
+says which. A run that's killed may leave a key alone.
+
 Most puzzles take under a second, and one large times table alone takes a few seconds. A large room
 can take half a minute, and may come out smaller than `--size`. A times table from 13 to 21 alone
 can take minutes, and so can finding that an order can't be met. One above 21 needs a smaller times
@@ -121,6 +125,7 @@ That a pupil never has to guess is checked on every run, by a solver that only e
 - A table is picked for marking just when it's the shape of one of the facts.
 - The list of missing times tables has just the chosen ones that no table serves.
 - Without `--replace`, a run removes no file, and saves over none.
+- With `--replace`, neither sheet is moved or saved over until both new ones have been written.
 - The summary is printed only after the saving, so a closed pipe can't lose a sheet.
 
 These proofs cover what the program works out. **That the sheets and the summary show it faithfully
@@ -148,3 +153,4 @@ is only tested.**
 - That both sheets are saved, each under its own name, and that without `--replace`, neither is
   saved if one that differs is there.
 - That a failed save, a crash or a second run never leaves a worksheet beside another puzzle's key.
+- That a failed `--replace` leaves the folder as it was, or else says which old sheets are gone.

@@ -7,6 +7,7 @@ import ./key
 import ./maker { GaveUp, Order }
 import ./options { Options }
 import ./puzzle { Puzzle }
+import ./replacing { Interrupted, Sheet }
 import ./worksheet
 
 const random_seeds = 1_000_000  // short enough to copy from a printed sheet
@@ -22,8 +23,8 @@ claim before worksheet.draw(order, plan) {
   last maker.make(order) returned puzzle and identical(puzzle.handout, plan)
 }
 
-claim before io.save(_, svg, _) { was_drawn(svg) }
 claim before io.save_new(_, svg, _) { was_drawn(svg) }
+claim before io.stage(_, svg, _, _) { was_drawn(svg) }
 
 spec fn was_drawn(svg: [u8]) -> Bool {
   (last key.draw returned drawn and drawn.bytes == svg)
@@ -32,7 +33,7 @@ spec fn was_drawn(svg: [u8]) -> Bool {
 
 // Nothing is removed or saved over unless the teacher said --replace.
 claim before io.remove(_, _) { was_told_to_replace() }
-claim before io.save(_, _, _) { was_told_to_replace() }
+claim before io.rename(_, _, _) { was_told_to_replace() }
 
 spec fn was_told_to_replace() -> Bool {
   any cli.read<Options>(_, _, _, _, _) returned chosen { chosen.replace }
@@ -40,8 +41,12 @@ spec fn was_told_to_replace() -> Bool {
 
 // Printing ends the program if its reader has gone, so every change to the folder comes first.
 claim before io.remove(_, _) { not Console.print called }
-claim before io.save(_, _, _) { not Console.print called }
+claim before io.rename(_, _, _) { not Console.print called }
 claim before io.save_new(_, _, _) { not Console.print called }
+claim before io.stage(_, _, _, _) { not Console.print called }
+
+// A file is only opened to see whether it may be written, and never to make one.
+claim before io.open_to_write(_, create, _) { not create }
 
 claim never uses Stdout except [Console.print, cli.read, cli.report]
 
@@ -49,9 +54,11 @@ claim never uses files except [
   files.read,
   io.make_folders,
   io.lock,
+  io.open_to_write,
   io.remove,
-  io.save,
+  io.rename,
   io.save_new,
+  io.stage,
   io.sync_parent,
 ]
 
@@ -79,8 +86,6 @@ fn advice(order: Order, reason: GaveUp) -> Text {
 fn key_name(order: Order) -> Text { "hall-{order.seed}-key.svg" }
 fn worksheet_name(order: Order) -> Text { "hall-{order.seed}-worksheet.svg" }
 
-data Sheet { path: Path, svg: Text }
-
 fn save_sheets(folder: Path, order: Order, made: Puzzle, may_replace: Bool) {
   answers = Sheet { path: "{folder}/{key_name(order)}", svg: key.draw(order, made) }
   handout = Sheet {
@@ -90,32 +95,29 @@ fn save_sheets(folder: Path, order: Order, made: Puzzle, may_replace: Bool) {
 
   io.make_folders(folder)
 
-  // Another puzzle may have the same hall number. So runs take turns, an old worksheet is removed
-  // before its key is replaced, and the new worksheet comes last.
+  // Another puzzle may have the same hall number, so runs take turns, and the worksheet comes last.
   _lock = io.lock("{folder}/")
   if may_replace {
-    io.remove(handout.path)
-    io.save(answers.path, answers.svg)
-    io.save(handout.path, handout.svg)
+    replacing.replace_both(folder, answers, handout)
   } else {
     // Both names are checked before either sheet is saved.
-    (has_answers, has_handout) = (answers.is_saved(), handout.is_saved())
+    (has_answers, has_handout) = (is_saved(answers), is_saved(handout))
     if not has_answers { io.save_new(answers.path, answers.svg) }
     if not has_handout { io.save_new(handout.path, handout.svg) }
   }
 }
 
 // Returns false if the sheet's name is free, and fails with `exists` if anything else has it.
-fn Sheet.is_saved(self) -> Bool {
-  if not io.exists(@path) { return false }
-  is_same = io.stat(@path) is some(found)
+fn is_saved(sheet: Sheet) -> Bool {
+  if not io.exists(sheet.path) { return false }
+  is_same = io.stat(sheet.path) is some(found)
     and found.kind is :file
-    and found.size == @svg.size
-    and io.read(@path) == @svg.bytes
-  if not is_same { fail io.error(@path, :exists) }
+    and found.size == sheet.svg.size
+    and io.read(sheet.path) == sheet.svg.bytes
+  if not is_same { fail io.error(sheet.path, :exists) }
 
   // The run that saved it may have been killed before the name would survive a power cut.
-  io.sync_parent(@path)
+  io.sync_parent(sheet.path)
   true
 }
 
@@ -128,11 +130,17 @@ fn main() -> u8 {
 
   folder: Path = if chosen.out is some(named) { named.path() } else { "." }
   save_sheets(folder, order, made, chosen.replace) catch e {
-    if e.reason is not :exists { return io.report(3, "banquet: {e}") }
-    return io.report(
-      3,
-      "banquet: {e.path} is already there, and differs from this run's sheet. Use --replace to replace it, or try another --out or another --seed.",
-    )
+    return match e {
+      Interrupted(late) => {
+        losses = late.lost.map(path => " The old \"{path}\" is gone.").join("")
+        io.report(3, "banquet: {late.cause}.{system.unquoted_line(losses)}")
+      }
+      io.Error(refusal) if refusal.reason is :exists and not chosen.replace => io.report(
+        3,
+        "banquet: {refusal.path} is already there, and differs from this run's sheet. Use --replace to replace it, or try another --out or another --seed.",
+      )
+      io.Error(cause) => io.report(3, "banquet: {cause}")
+    }
   }
 
   Console.print("Hall {order.seed}: {made.census()}")

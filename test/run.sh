@@ -59,3 +59,15 @@ for make in "ln -s nowhere" mkdir mkfifo; do
   [ "$code" = 3 ] && [ "$(ls -A odd)" = hall-1-worksheet.svg ] || fail "$make: it should be refused"
   grep -q -e --replace message || fail "$make: the message should say what to try"
 done
+
+# --replace takes such a name from a worksheet, but not from a key, and then it changes nothing.
+for make in "ln -s nowhere" "ln -s ../summary" mkdir mkfifo; do
+  rm -rf odd && mkdir odd && $make odd/hall-1-worksheet.svg
+  timeout 60 "$PROGRAM" --seed 1 --out odd --replace > summary || fail "$make: it should be replaced"
+
+  rm odd/hall-1-key.svg && $make odd/hall-1-key.svg && echo old > odd/hall-1-worksheet.svg
+  code=0
+  timeout 60 "$PROGRAM" --seed 1 --out odd --replace 2> message || code=$?
+  [ "$code" = 3 ] && [ "$(ls -A odd | wc -l)" -eq 2 ] || fail "$make: the key should be refused"
+  [ "$(cat odd/hall-1-worksheet.svg)" = old ] || fail "$make: the old worksheet should be kept"
+done
