@@ -68,6 +68,22 @@ test "the summary lists the facts in order, straight after the level" with scena
   })
 }
 
+test "counts a pinwheel that's made of its neighbors' red and orange tables" with scenarios {
+  set_time_limit(120s)
+  with_tool(() => {
+    stdout = """
+      Hall 148: 14 tables, 3 pillars, 2 alcoves and 3 pinwheels
+      Level: easy, with 14 factor pairs and 85 positions to eliminate
+      Facts: 6 × 6
+      Saved hall-148-key.svg
+      Saved hall-148-worksheet.svg
+
+      """
+    expect run_command("--facts 6x6 -l easy --seed 148") == CommandResult { stdout }
+    expect read_file("hall-148-key.svg") is some(svg) and svg.contains(" and 3 pinwheels.")
+  })
+}
+
 test "a wrong option exits with 2" with scenarios {
   with_tool(() => {
     for option in [

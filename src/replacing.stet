@@ -83,10 +83,14 @@ fn Scratch.write(self, key: Sheet, worksheet: Sheet) {
 
 // What can't be removed now is left for the next run, and doesn't change how this one ends.
 fn Scratch.clear(self) {
-  for path in [@new_key, @new_worksheet, @old_worksheet] { io.remove(path) catch _ {} }
+  for path in [@new_key, @new_worksheet, @old_worksheet] {
+    io.remove(path) catch _ {}
+  }
 }
 
 // The teacher knows a sheet by its own name, and not by its hidden one.
 fn Sheet.error(self, cause: io.Error) -> io.Error { io.error(@path, cause.reason) }
 
-fn is_surely_there(path: Path) -> Bool { io.exists(path) catch _ { false } }
+fn is_surely_there(path: Path) -> Bool {
+  io.exists(path) catch _ { false }
+}
