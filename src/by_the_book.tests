@@ -126,6 +126,19 @@ pub fn pinwheels(room: Room, tables: [Rect]) -> List<Wheel> {
   found
 }
 
+// "The number of pillars and yellow tables with four red and orange tables interlocking around
+// them, even where they share tables."
+pub fn pinwheels_on(answer_key: Str) -> Int {
+  hues = Map.of(
+    read_back.elements(answer_key, "table"),
+    cloth => (read_back.rect_of(cloth), read_back.hue(cloth)),
+  )
+  pinwheels(read_back.plan_in(answer_key).room, hues.keys()).count(wheel => {
+    hues.get(wheel.hub) is none | some(:yellow)
+      and wheel.blades.all(blade => hues.get(blade) is some(:red | :orange))
+  })
+}
+
 pub data Work { factor_pairs: Int, positions: Int, level: Text }
 
 // "A position has that area, stands on the floor and holds no other number. The grade counts the

@@ -1,5 +1,9 @@
+import random
+import ./by_the_book
 import ./lesson { FactorPair, Lesson }
+import ./numbering
 import ./read_back
+import ./room { Room }
 import ./sample
 
 fn sample_key(seed: Int) -> Text { draw(sample.order(seed), sample.made()) }
@@ -41,6 +45,35 @@ test "blades are red and orange by turns, a hub is yellow, and no other table is
   expect hues[..4] == [:red, :orange, :red, :orange]
   expect hues[4..9] == [:yellow, :red, :orange, :red, :orange]
   expect hues[9..] == [:cool, :cool, :cool, :cool]
+}
+
+// A lattice of 3 by 3 tables, a few of them missing, with a pillar or a table between every four.
+// Each is a blade of up to four pinwheels.
+fn crowded_with_pinwheels(seed: Int) -> Puzzle? {
+  var rng = random.new(seed), tables = List<Rect>()
+  for Square { x, y } in Rect(0, 0, 4, 4).squares() {
+    (left, top) = (3 * x + 2 * (3 - y), 2 * x + 3 * y)
+    if rng.below(10) > 0 { tables.push(Rect(left, top, 3, 3)) }
+    if x < 3 and y < 3 and rng.below(2) == 0 { tables.push(Rect(left + 1, top + 3, 2, 2)) }
+  }
+
+  plan = try numbering.number(Room(18, 18, tables), tables, :easy, edit rng)
+  Puzzle.checked(plan, tables, sample.order(seed).lesson)
+}
+
+test "counts the pinwheels that its colors show, however they overlap" {
+  set_time_limit(120s)
+  var with_shared_tables = 0
+  for seed in 0..100 {
+    svg = draw(sample.order(seed), crowded_with_pinwheels(seed) else continue)
+    shown = by_the_book.pinwheels_on(svg)
+    expect read_back.wording(svg)[3].ends_with(" and {shown.with_noun("pinwheel", "pinwheels")}.")
+
+    blades = read_back.elements(svg, "table").count(cloth => read_back.hue(cloth) is :red | :orange)
+    if 4 * shown > blades { with_shared_tables += 1 }
+  }
+
+  expect with_shared_tables >= 10
 }
 
 test "plain tables that touch have different colors, even once each color has been used" {

@@ -400,7 +400,8 @@ test "the saved sheets keep every rule, by the book" (
     expect blades.size >= 4 and blades.all(blade => wheels.any(wheel => wheel.blades.has(blade)))
 
     notes = read_back.wording(answer_key)
-    expect numbers_in(notes[3]) == [tables.size, pillars.size, alcoves.size, blades.size / 4]
+    pinwheels = by_the_book.pinwheels_on(answer_key)
+    expect numbers_in(notes[3]) == [tables.size, pillars.size, alcoves.size, pinwheels]
     expect numbers_in(notes[4]) == [work.factor_pairs, work.positions]
     expect notes[4].starts_with("It's {level.name},")
 
