@@ -37,7 +37,9 @@ None.
 - The hall's number is the seed, whatever the other options, so two puzzles can have one number.
 - A pinwheel is four tables around a pillar or a fifth table, each starting level with one of its
   corners and running past the next. Together they needn't make a rectangle. Of two pinwheels that
-  share a table or a pillar, the key counts and colors only the neater one.
+  share a table or a pillar, the key colors only the neater one.
+- The count of pinwheels, on the key and in the summary, is the number of pillars and yellow tables
+  with four red and orange tables interlocking around them, even where they share tables.
 - An alcove has wall on three sides, and opens onto floor that's wider at both ends. It's at most
   half as wide as the room that's drawn, which may be smaller than `--size`.
 - A pillar is at most 2 by 2, with floor all around it.

@@ -21,7 +21,7 @@ const label_height = 52  // on the page, where there's space for it
 pub fn draw(order: Order, made: Puzzle) -> Text {
   extent = made.plan.room.extent()
   largest_font = min(70, label_height * unit / page.place(extent).side)
-  colors = choose_colors(made.key, pinwheel.find_all(made.plan.room, made.key))
+  colors = choose_colors(made.key, pinwheel.to_color(made.plan.room, made.key))
   var pieces: List<Html> = [floor_art.floor(made.plan.room)]
   for index, rect in made.key {
     clue = made.plan.clues.first_where(each => rect.covers(each.square))

@@ -98,8 +98,6 @@ pub fn Pinwheel.raggedness(self) -> Int {
   outline.area() - @hub.area() - @blades.sum(blade => blade.area())
 }
 
-// The pinwheels in a tiled room, neatest first. One that shares a table with a neater one is left
-// out, so that each can be shown clearly.
 pub fn find_all(room: Room, tables: [Rect]) -> List<Pinwheel> {
   claim every pinwheel in result { is_pinwheel(room, tables, pinwheel) }
   claim result.is_empty() or has_pinwheel(room, tables)
@@ -113,8 +111,16 @@ pub fn find_all(room: Room, tables: [Rect]) -> List<Pinwheel> {
     }
   }
 
+  found
+}
+
+// The pinwheels that the key colors, neatest first. One that shares a table with a neater one is
+// left out, so that each can be shown clearly.
+pub fn to_color(room: Room, tables: [Rect]) -> List<Pinwheel> {
+  claim every pinwheel in result { is_pinwheel(room, tables, pinwheel) }
+
   var apart = List<Pinwheel>(), used = Set<Rect>()
-  for pinwheel in found.sorted_by(each => each.raggedness()) {
+  for pinwheel in find_all(room, tables).sorted_by(each => each.raggedness()) {
     if used.has(pinwheel.hub) or pinwheel.blades.any(blade => used.has(blade)) { continue }
     used.add(pinwheel.hub)
     used.extend(pinwheel.blades)
@@ -122,4 +128,15 @@ pub fn find_all(room: Room, tables: [Rect]) -> List<Pinwheel> {
   }
 
   apart
+}
+
+// How many pinwheels can be seen on the key. The colored ones' blades may make up others, around
+// the pillars between them.
+pub fn count_shown(room: Room, tables: [Rect]) -> Int {
+  colored = to_color(room, tables)
+  find_all(room, tables).count(pinwheel => {
+    is_around_pillar = not tables.has(pinwheel.hub)
+    has_colored_blades = pinwheel.blades.all(blade => colored.any(each => each.blades.has(blade)))
+    colored.has(pinwheel) or (is_around_pillar and has_colored_blades)
+  })
 }

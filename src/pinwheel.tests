@@ -26,13 +26,13 @@ fn share_a_piece(a: Wheel, b: Wheel) -> Bool {
   (a.blades + [a.hub]).any(piece => piece == b.hub or b.blades.has(piece))
 }
 
-test "finds each pinwheel that the notes describe, or else one that shares a table with it" {
+test "colors each pinwheel that the notes describe, or else one that shares a table with it" {
   var with_one = 0, with_overlap = 0
   for seed in 0..2000 {
     (plan, tables) = random_plan(seed)
     every_one = by_the_book.pinwheels(plan.room, tables)
     found =
-      find_all(plan.room, tables).map(each => Wheel { hub: each.hub, blades: copy each.blades[..] })
+      to_color(plan.room, tables).map(each => Wheel { hub: each.hub, blades: copy each.blades[..] })
     for wheel in found {
       expect every_one.has(wheel) and found.count(other => share_a_piece(wheel, other)) == 1
     }

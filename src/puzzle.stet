@@ -122,7 +122,7 @@ pub fn Puzzle.census(self) -> Text {
   tables = @key.size.with_noun("table", "tables")
   pillars = @plan.room.pillars().size.with_noun("pillar", "pillars")
   alcoves = @plan.room.alcoves().size.with_noun("alcove", "alcoves")
-  pinwheels = pinwheel.find_all(@plan.room, @key).size.with_noun("pinwheel", "pinwheels")
+  pinwheels = pinwheel.count_shown(@plan.room, @key).with_noun("pinwheel", "pinwheels")
   "{tables}, {pillars}, {alcoves} and {pinwheels}"
 }
 
