@@ -84,6 +84,26 @@ test "counts a pinwheel that's made of its neighbors' red and orange tables" wit
   })
 }
 
+test "a narrow room that's only found lying down is saved standing up" with scenarios {
+  set_time_limit(120s)
+  with_tool(() => {
+    stdout = """
+      Hall 2: 11 tables, 3 pillars, 1 alcove and 1 pinwheel
+      Level: medium, with 3 factor pairs and 42 positions to eliminate
+      Saved hall-2-key.svg
+      Saved hall-2-worksheet.svg
+
+      """
+    expect run_command("-t 5 -s 16x7 --seed 2 -o lying") == CommandResult { stdout }
+    expect run_command("-t 5 -s 7x16 --seed 2") == CommandResult { stdout }
+
+    // This would be refused if either sheet differed by a byte.
+    answer_key = read_file("hall-2-key.svg") else panic("it was saved")
+    command = answer_key.cut_text("To make it again: ").1 else panic("the key has them")
+    expect command.contains("-s 7x16") and run_command(command.cut('<').0).exit_code == 0
+  })
+}
+
 test "a wrong option exits with 2" with scenarios {
   with_tool(() => {
     for option in [
