@@ -185,3 +185,20 @@ test "a fact only has to fit one way round" {
   order = Order { lesson: lesson_with([(2, 12)]), width, height, level: :easy, seed: 1 }
   expect_every_rule(order, make(order))
 }
+
+test "an order gets a hall just when it would with its sides swapped" {
+  set_time_limit(120s)
+  (times_table, short, long) = each((3, 6, 7), (4, 6, 10), (4, 7, 9), (5, 8, 11))
+  usual = usual_order([times_table], each(Level.all), 1)
+  orders = [
+    Order { ..usual, width: short, height: long },
+    Order { ..usual, width: long, height: short },
+  ]
+  var found = 0
+  for order in orders {
+    expect_every_rule(order, make(order) catch _ { continue })
+    found += 1
+  }
+
+  expect found != 1
+}
