@@ -43,6 +43,10 @@ times tables, `--from` and `--up-to` have to allow it one way round. The summary
 the facts, and the key gives each table that is one of them a heavy border and a ring around its
 number. The worksheet says nothing of the facts, or of `--from`.
 
+If an order finds no hall at its level, but would with the two numbers of `--size` swapped, it gets
+that hall, turned on its side to fit, with its text upright. So a room that isn't square is searched
+twice before it's refused.
+
 With `--blank`, you get the hall that the same order makes without it, with that many numbers shown
 as "?" for the pupil to work out. The key underlines them, and the summary counts them. The blanks
 are picked so that there's still one answer, whatever a "?" is taken to be, and it needs no guess.

@@ -85,6 +85,13 @@ pub fn Rect.beside(self, side: Side) -> Rect {
 
 pub fn Square.rect(self) -> Rect { Rect(@x, @y, 1, 1) }
 
+// Where it lands when paper that's `height` squares high gets a quarter turn clockwise.
+pub fn Square.turned(self, height: Int) -> Square { Square { x: height - 1 - @y, y: @x } }
+
+pub fn Rect.turned(self, height: Int) -> Rect {
+  Rect { left: height - @bottom, top: @left, right: height - @top, bottom: @right }
+}
+
 // In reading order.
 pub fn Rect.squares(self) -> List<Square> {
   claim every square: Square {

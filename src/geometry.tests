@@ -14,6 +14,13 @@ test "rectangles agree with their lists of squares" (first: Sample, second: Samp
   if b.area() > 0 { expect a.contains(b) == (common.size == b.area()) }
 }
 
+test "a rectangle turns with its squares, and is back after four turns" (sample: Sample) {
+  rect = sample.rect()
+  expect Set.of(rect.turned(11).squares())
+    == Set.of(rect.squares().map(square => square.turned(11)))
+  expect rect.turned(11).turned(10).turned(11).turned(10) == rect
+}
+
 test "a grid changes only where it's filled, and has nothing outside" (sample: Sample) {
   var grid = Grid.filled(10, 11, false)
   grid.fill(sample.rect(), true)

@@ -1,11 +1,12 @@
 // Makes a puzzle to order: draws a hall, tiles it and numbers it, until everything holds.
-import random
+import random { Rng }
 import ./blanking
 import ./geometry { Rect }
 import ./grade { Level }
 import ./lesson { Lesson }
 import ./numbering
 import ./pinwheel { has_pinwheel }
+import ./plan { Clue, Plan }
 import ./puzzle { Puzzle }
 import ./room { Room, has_alcove, has_pillar }
 import ./sketch
@@ -112,7 +113,61 @@ pub fn make(order: Order) -> Puzzle {
 
   if not has_space_for_facts(order) { fail GaveUp.facts_too_large }
 
-  var rng = random.new(order.seed), numberings = 0, squares_tried = 0, reason = GaveUp.cannot_tile
+  var rng = random.new(order.seed)
+  made = search(order, edit rng) catch reason {
+    if order.width == order.height { fail reason }
+
+    // Sketches differ across and down, so a hall may only be found the other way round.
+    rng = random.new(order.seed)
+    swapped = Order { ..order, width: order.height, height: order.width }
+    turn_to_fit(search(swapped, edit rng) catch _ { fail reason }, order)
+  }
+
+  if order.blanks == 0 { return made }
+
+  // The blanks come last, so that they can't change the hall.
+  blanks = blanking.choose(made, order.blanks, edit rng) else fail GaveUp.too_many_blanks
+  if blanks.size != order.blanks { panic("the search keeps the number of blanks") }
+  made.with_blanks(blanks) else panic("the blanks leave one answer")
+}
+
+// The puzzle is all that was ordered, but has no blanks yet.
+spec fn is_hall_for(order: Order, made: Puzzle) -> Bool {
+  made.lesson == order.lesson
+    and grade.of(made.plan).level() == order.level
+    and made.plan.room.bounds() == Rect(0, 0, order.width, order.height)
+    and made.handout.blanks.is_empty()
+    and has_pillar(made.plan.room)
+    and has_alcove(made.plan.room)
+    and has_pinwheel(made.plan.room, made.key)
+}
+
+// Turns a hall that was made for the order with its sides swapped.
+fn turn_to_fit(made: Puzzle, order: Order) -> Puzzle {
+  claim is_hall_for(order, result)
+
+  tables = made.key.map(rect => rect.turned(order.width))
+  clues = made.plan.clues.map(clue => Clue { ..clue, square: clue.square.turned(order.width) })
+  plan = Plan { room: Room(order.width, order.height, tables), clues }
+  if not has_every_feature(plan.room, tables) or grade.of(plan).level() != order.level {
+    panic("a turned hall keeps its features and its level")
+  }
+
+  Puzzle.checked(plan, tables, order.lesson) else panic("a turned plan keeps its one answer")
+}
+
+fn has_every_feature(room: Room, tables: [Rect]) -> Bool {
+  claim if result {
+    has_pillar(room) and has_alcove(room) and has_pinwheel(room, tables)
+  }
+
+  room.is_hall() and not pinwheel.find_all(room, tables).is_empty()
+}
+
+fn search(order: Order, edit rng: Rng) -> Puzzle {
+  claim if succeeds { is_hall_for(order, result) }
+
+  var numberings = 0, squares_tried = 0, reason = GaveUp.cannot_tile
   for failures in 0..max_sketches {
     (width, height) = size_to_try(order, squares_tried)
     squares_tried += width * height
@@ -126,16 +181,10 @@ pub fn make(order: Order) -> Puzzle {
 
     tables = tiler.tile(drawn, order.lesson, edit rng) else continue
     room = Room(order.width, order.height, tables)
-    if not room.is_hall() or pinwheel.find_all(room, tables).is_empty() { continue }
+    if not has_every_feature(room, tables) { continue }
 
     if numbering.number(room, tables, order.level, edit rng) is some(plan) {
-      made = Puzzle.checked(plan, tables, order.lesson) else panic("a numbered plan has one answer")
-      if order.blanks == 0 { return made }
-
-      // The blanks come last, so that they can't change the hall.
-      blanks = blanking.choose(made, order.blanks, edit rng) else fail GaveUp.too_many_blanks
-      if blanks.size != order.blanks { panic("the search keeps the number of blanks") }
-      return made.with_blanks(blanks) else panic("the blanks leave one answer")
+      return Puzzle.checked(plan, tables, order.lesson) else panic("a numbered plan has one answer")
     }
 
     // A smaller room may still reach the level, so an oversized one doesn't use up a try.

@@ -202,3 +202,24 @@ test "an order gets a hall just when it would with its sides swapped" {
 
   expect found != 1
 }
+
+test "a hall that's only found the other way round is turned clockwise, and can have blanks" {
+  set_time_limit(120s)
+  order = Order { ..usual_order([4], :easy, 1), width: 6, height: 10, blanks: 1 }
+  lying = make(Order { ..order, width: 10, height: 6, blanks: 0 })
+  standing = make(order)
+  expect standing.key
+    == lying.key.map(rect => Rect(6 - rect.bottom, rect.left, rect.height(), rect.width()))
+  expect standing.plan.clues.map(clue => (clue.square.x, clue.square.y, clue.area))
+    == lying.plan.clues.map(clue => (5 - clue.square.y, clue.square.x, clue.area))
+
+  expect standing.handout.blanks.size == 1 and brute_force.answers(standing.handout).size == 1
+  expect make(Order { ..order, blanks: standing.key.size + 1 }) fails :too_many_blanks
+}
+
+test "an order that fails both ways round gives the reason for the way that was asked" {
+  set_time_limit(120s)
+  order = usual_order([4], :hard, 1)
+  expect make(Order { ..order, width: 6, height: 10 }) fails :cannot_tile
+  expect make(Order { ..order, width: 10, height: 6 }) fails :cannot_reach_level
+}
