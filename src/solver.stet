@@ -41,6 +41,7 @@ fn strike_out(plan: Plan, square: Square, edit positions: List<Rect>) {
   claim keeps_every_answer(plan, positions)
 
   taken = common_part(positions, square, plan.room.bounds())
+  if taken == square.rect() { return }  // Only the positions over the square can cut into it.
   prove every answer: List<Rect> {
     if is_division(plan, answer) {
       every rect in answer { rect.covers(square) or not rect.overlaps(taken) }
@@ -60,7 +61,9 @@ fn common_part(positions: [Rect], square: Square, bounds: Rect) -> Rect {
 
   var common = bounds
   for position in positions {
-    if position.covers(square) { common = common.intersection(position) }
+    if not position.covers(square) { continue }
+    common = common.intersection(position)
+    if common == square.rect() { return common }
   }
 
   common
