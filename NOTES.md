@@ -61,7 +61,7 @@ None.
 - The key's options always give `-t`, and leave out `--from 1` and `--blank 0`.
 - A puzzle can be solved by elimination alone. One that needs a guess is treated as ambiguous.
 - So a hall can have N blanks only if elimination alone still solves it with N of them. If it can't,
-  the run exits with 1, and no other hall is tried.
+  or the search for them runs out of work, the run exits with 1, and no other hall is tried.
 - Any number may be left blank, a fact's too. The blanks of `--blank 3` needn't be among those of
   `--blank 4`.
 - A `--blank` too large for 64 bits exits with 2, as for the other options.

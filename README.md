@@ -55,7 +55,8 @@ to keep both versions, give each its own `--out`.
 
 Most halls can have about half of their numbers blank. If no way is found to leave as many as you
 asked for, nothing is saved, and the message suggests a smaller `--blank`. A few blanks add almost
-no time, and the most that a 40 by 40 room can take may add ten seconds.
+no time, and many add about ten seconds at most, since the search stops after a fixed amount of work.
+So near a large hall's limit, it may refuse a number of blanks that the hall could have.
 
 A puzzle may lack some of the times tables that you chose. It's still saved, and the summary lists
 them in a line such as `Missing times tables: 7, 8, 9`. A times table is present if some table has
@@ -145,7 +146,7 @@ is only tested.**
   that the worksheet's file has no trace of their numbers.
 - That blanks are found whenever the hall can have that many and still need no guess. On small
   halls, the search is compared with trying every choice. It gives up after a fixed amount of work,
-  so in a large hall it could miss a choice that's at the very limit.
+  so in a large hall it could miss a choice that's near the limit.
 - That no pillar, alcove or pinwheel is missed from the key's counts, or counted twice. These and
   the grade are compared with slow models of the rules' words, in src/by_the_book.tests.
 - What's on the sheets: the floor, walls, pillars, numbers, labels, colors, wording and hall number.

@@ -1,7 +1,7 @@
 #!/bin/sh
 # Blanks add at most ten seconds, whether they're found or refused. They're slowest near the most
 # that a hall can take, so this closes in on that number for each hall, and times every run.
-# It needs the machine to itself, for about five minutes: stet build && slow/blanks_in_time.sh tmp/main
+# It needs the machine to itself, for about two minutes: stet build && slow/blanks_in_time.sh tmp/main
 set -eu
 
 program=$(realpath "$1")

@@ -2,7 +2,7 @@
 //
 // A clash is a few numbers that can't all be blank, whatever else is showing. The search starts
 // with any blanks, finds the clashes among them, and swaps blanks until no known clash is left. It
-// repeats that until it finds no new one.
+// repeats that until it finds no new one, or has done all the work that it may.
 import random { Rng }
 import ./geometry { Rect, Square }
 import ./plan { Plan }
@@ -10,15 +10,19 @@ import ./puzzle { Puzzle }
 import ./room { Room }
 import ./solver
 
-// Swaps stand in for time, so that a seed picks the same blanks on any machine.
+// Swaps and the solver's steps stand in for time, so that a seed picks the same blanks on any
+// machine.
 const swaps_per_number = 200
+const max_solver_steps = 5_000_000_000  // about six seconds
+
+type OutOfSteps {}
 
 // Numbers are known by their index in the plan's clues. A clash gains weight each time that it has
 // to be mended, so that the search doesn't keep going back to it.
 data Clash { numbers: List<Int>, weight: Int = 1 }
 
 // `tables` has the table for each of the plan's clues.
-data Hall { plan: Plan, tables: List<Rect> }
+data Hall { plan: Plan, tables: List<Rect>, solver_steps: Int = 0 }
 
 // Returns `count` of the numbers' squares, or none if it finds no such choice.
 pub fn choose(made: Puzzle, count: Int, edit rng: Rng) -> List<Square>? {
@@ -28,13 +32,13 @@ pub fn choose(made: Puzzle, count: Int, edit rng: Rng) -> List<Square>? {
     clue => made.key.first_where(rect => rect.covers(clue.square))
       else panic("a number is on a table")
   )
-  hall = Hall { plan: made.plan, tables }
+  var hall = Hall { plan: made.plan, tables }
 
   var is_blank = List.filled_by(clues.size, number => number < count)
   rng.shuffle(edit is_blank)
   var clashes = List<Clash>()
   loop {
-    found = hall.find_clashes(is_blank)
+    found = hall.find_clashes(is_blank) catch OutOfSteps(_) { return none }
     if found.is_empty() { break }
     clashes.append(found)
     if not avoid(edit clashes, edit is_blank, edit rng) { return none }
@@ -46,7 +50,7 @@ pub fn choose(made: Puzzle, count: Int, edit rng: Rng) -> List<Square>? {
 fn Hall.numbers(self) -> List<Int> { List.filled_by(@tables.size, number => number) }
 
 // Returns some of the clashes among the blanks, or an empty list if the solver can finish.
-fn Hall.find_clashes(self, is_blank: [Bool]) -> List<Clash> {
+fn Hall.find_clashes(edit self, is_blank: [Bool]) -> List<Clash> {
   // Most clashes are between neighbors, and a small part of the hall is much quicker to solve.
   blanks = @numbers().filter(number => is_blank[number])
   for margin in [1, 5] {
@@ -63,7 +67,7 @@ fn Hall.around(self, number: Int, margin: Int) -> List<Int> {
 }
 
 // Returns clashes that have no number in common, and at least one unless each part can be solved.
-fn Hall.clashes_in(self, parts: [List<Int>], take is_blank: List<Bool>) -> List<Clash> {
+fn Hall.clashes_in(edit self, parts: [List<Int>], take is_blank: List<Bool>) -> List<Clash> {
   var found = List<Clash>()
   for part in parts {
     var doubtful = @doubtful(part, is_blank)
@@ -79,7 +83,7 @@ fn Hall.clashes_in(self, parts: [List<Int>], take is_blank: List<Bool>) -> List<
 }
 
 // Shows each blank in turn, and leaves it showing if there's still a doubt. The rest are a clash.
-fn Hall.narrow(self, take doubtful: List<Int>, take is_blank: List<Bool>) -> Clash {
+fn Hall.narrow(edit self, take doubtful: List<Int>, take is_blank: List<Bool>) -> Clash {
   for number in copy doubtful {
     if not is_blank[number] or not doubtful.has(number) { continue }
     is_blank[number] = false
@@ -91,12 +95,13 @@ fn Hall.narrow(self, take doubtful: List<Int>, take is_blank: List<Bool>) -> Cla
 }
 
 // The numbers of `part` that the solver is left unsure of, even if it's given all the other tables.
-fn Hall.doubtful(self, part: [Int], is_blank: [Bool]) -> List<Int> {
+fn Hall.doubtful(edit self, part: [Int], is_blank: [Bool]) -> List<Int> {
+  if @solver_steps > max_solver_steps { fail OutOfSteps {} }
   bounds = @plan.room.bounds()
   room = Room(bounds.right, bounds.bottom, part.map(number => @tables[number]))
   blanks = part.filter(number => is_blank[number]).map(number => @plan.clues[number].square)
   plan = Plan { room, clues: part.map(number => @plan.clues[number]) }.hiding(blanks)
-  survivors = solver.surviving_positions(plan)
+  survivors = solver.eliminate(plan, edit @solver_steps)
   part.filter(number => survivors.count(rect => rect.covers(@plan.clues[number].square)) > 1)
 }
 

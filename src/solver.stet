@@ -7,6 +7,9 @@
 import ./geometry { Rect, Square }
 import ./plan { Plan, is_division, is_table, is_under }
 
+// A step is one look at a position. Listing it in the first place takes about this many.
+const steps_to_list = 150
+
 spec fn keeps_every_answer(plan: Plan, positions: [Rect]) -> Bool {
   every answer: List<Rect> {
     if is_division(plan, answer) {
@@ -24,13 +27,25 @@ pub fn surviving_positions(plan: Plan) -> List<Rect> {
     }
   }
 
+  var steps = 0
+  eliminate(plan, edit steps)
+}
+
+// The same, and adds the work that it took to `steps`.
+pub fn eliminate(plan: Plan, edit steps: Int) -> List<Rect> {
+  claim keeps_every_answer(plan, result)
+
   squares = plan.room.floor_squares()
   var positions = plan.positions()
+  steps += steps_to_list * positions.size
   loop {
     invariant keeps_every_answer(plan, positions)
 
     count_before = positions.size
-    for square in squares { strike_out(plan, square, edit positions) }
+    for square in squares {
+      steps += positions.size
+      strike_out(plan, square, edit positions)
+    }
 
     if positions.size == count_before { return positions }
   }
