@@ -16,3 +16,6 @@ for count in 51 52; do
   check 20 1 -s 40x40 -l hard --seed 3 --blank $count
   grep -q "Try a smaller --blank" message
 done
+
+check 30 0 -t 10,20 --seed 5
+check 30 0 -t 12,24 --seed 5
