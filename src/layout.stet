@@ -153,11 +153,16 @@ fn Layout.table_cost(self, rect: Rect, same_area: Int) -> Int {
 // Adds up the cost at each crossing of grid lines, on or in `rect`.
 fn Layout.outline_cost(self, rect: Rect) -> Int {
   var total = 0
-  for y in rect.top..=rect.bottom {
-    for x in rect.left..=rect.right { total += @crossing_cost(x, y) }
+  for x in rect.left..=rect.right {
+    total += @crossing_cost(x, rect.top) + @crossing_cost(x, rect.bottom)
   }
 
-  total
+  for y in rect.top + 1..rect.bottom {
+    total += @crossing_cost(rect.left, y) + @crossing_cost(rect.right, y)
+  }
+
+  // The rectangle is all gap or all table, so the crossings inside it all cost the same.
+  total + (rect.width() - 1) * (rect.height() - 1) * @crossing_cost(rect.left + 1, rect.top + 1)
 }
 
 // Gaps that are never filled become masonry, so they cost least where they leave a plain outline.
