@@ -48,6 +48,8 @@ None.
 - A smaller room is better than a long wait. If a room that's larger than usual keeps failing,
   smaller ones are tried, down to the usual number of squares. So `-t 7 -s 40x40` may give a room of
   about 30 by 30. The usual size allows for `--from` and the facts.
+- If a room that's no larger than usual keeps failing for several seconds' worth of work, smaller
+  square ones are tried, down to half the usual side. If none will do, the search goes on as it was.
 - A hall that's turned to fit gets a quarter turn clockwise. Its pinwheels are colored and counted,
   and its blanks picked, after that.
 - With `--facts`, a hall may have a single pillar, off center, in place of rows of them.

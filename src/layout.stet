@@ -25,6 +25,8 @@ pub type Layout {
   floor_area: Int,
   // Relative to the empty floor.
   pub readonly cost: Int = 0,
+  // How much work it has been, counting the trials that were undone.
+  pub readonly squares_changed: Int = 0,
   count_by_area: Map<Int, Int> = Map(),
   count_by_times_table: Map<Int, Int> = Map(),
   count_by_fact: Map<Int, Int> = Map(),  // by its place in the lesson's list
@@ -117,6 +119,7 @@ fn Layout.apply(edit self, change: Change) {
 
   @cost -= @outline_cost(rect)
   @spots.fill(rect, spot)
+  @squares_changed += rect.area()
   @cost += @outline_cost(rect)
 
   fact = @lesson.fact_for(rect) else panic("only tables from the lesson are placed")

@@ -9,7 +9,7 @@ import ./pinwheel { has_pinwheel }
 import ./plan { Clue, Plan }
 import ./puzzle { Puzzle }
 import ./room { Room, has_alcove, has_pillar }
-import ./sketch
+import ./sketch { Sketch }
 import ./tiler
 
 // A smaller room has no space for a pinwheel and an alcove, and a larger one can't be read on a
@@ -25,6 +25,11 @@ const max_numberings = 25
 // seed makes the same puzzle on any machine.
 const squares_before_shrinking = 12_000
 const squares_per_shrink = 1_500
+
+// Large tables may seldom fill even a room of the usual size. Once the tiler has changed this many
+// squares in one, which takes several seconds, the search tries some smaller rooms.
+const squares_changed_before_detour = 500_000_000
+const sketches_per_smaller_room = 3
 
 pub type Side = Int where min_side <= it <= max_side
 pub type BlankCount = Int where it >= 0
@@ -167,31 +172,75 @@ fn has_every_feature(room: Room, tables: [Rect]) -> Bool {
 fn search(order: Order, edit rng: Rng) -> Puzzle {
   claim if succeeds { is_hall_for(order, result) }
 
-  var numberings = 0, squares_tried = 0, reason = GaveUp.cannot_tile
+  var numberings = 0, squares_tried = 0, squares_changed = 0, has_made_detour = false
+  var reason = GaveUp.cannot_tile
   for failures in 0..max_sketches {
     (width, height) = size_to_try(order, squares_tried)
     squares_tried += width * height
 
-    // A coarser sketch has fewer pillars, and is likelier to be filled.
-    grain = middling(order.lesson) + rng.between(0, min(failures / 3, max_side / 3))
-    var drawn = sketch.draw(width, height, grain, edit rng)
+    drawn = next_sketch(order.lesson, width, height, failures, edit rng)
+    outcome = furnish(drawn, order, edit rng, edit squares_changed)
+    if outcome is :made(made) { return made }
+    if outcome is :not_numbered { reason = :cannot_reach_level }
 
-    // A large fact may never fit between rows of pillars, or beside one in the middle.
-    if not order.lesson.facts.is_empty() and failures % 2 == 1 { drawn.use_one_pillar(edit rng) }
-
-    tables = tiler.tile(drawn, order.lesson, edit rng) else continue
-    room = Room(order.width, order.height, tables)
-    if not has_every_feature(room, tables) { continue }
-
-    if numbering.number(room, tables, order.level, edit rng) is some(plan) {
-      return Puzzle.checked(plan, tables, order.lesson) else panic("a numbered plan has one answer")
+    // An oversized room is going to shrink anyway, so its failures don't count.
+    if is_oversized(order.lesson, width, height) {
+      squares_changed = 0
+      continue
     }
 
-    // A smaller room may still reach the level, so an oversized one doesn't use up a try.
-    reason = :cannot_reach_level
-    if not is_oversized(order.lesson, width, height) { numberings += 1 }
+    if outcome is :not_numbered { numberings += 1 }
     if numberings == max_numberings { break }
+
+    if squares_changed >= squares_changed_before_detour and not has_made_detour {
+      if search_smaller_rooms(order, rng) is some(made) { return made }
+      has_made_detour = true
+    }
   }
 
   fail reason
+}
+
+// Tries square rooms, the largest first, down to half the usual side. It draws on a copy of
+// `seeded`, so that if it finds nothing, the search goes on to whatever it would have found without
+// it.
+fn search_smaller_rooms(order: Order, seeded: Rng) -> Puzzle? {
+  claim if result is some(made) { is_hall_for(order, made) }
+
+  usual = usual_side(order.lesson)
+  largest = min(usual, min(order.width, order.height)) * 5 / 6
+  var rng = copy seeded, failures = 0, squares_changed = 0
+  for side in reverse max(usual / 2, min_side)..=largest {
+    for _ in 0..sketches_per_smaller_room {
+      drawn = next_sketch(order.lesson, side, side, failures, edit rng)
+      if furnish(drawn, order, edit rng, edit squares_changed) is :made(made) { return made }
+      failures += 1
+    }
+  }
+
+  none
+}
+
+fn next_sketch(lesson: Lesson, width: Int, height: Int, failures: Int, edit rng: Rng) -> Sketch {
+  // A coarser sketch has fewer pillars, and is likelier to be filled.
+  grain = middling(lesson) + rng.between(0, min(failures / 3, max_side / 3))
+  var drawn = sketch.draw(width, height, grain, edit rng)
+
+  // A large fact may never fit between rows of pillars, or beside one in the middle.
+  if not lesson.facts.is_empty() and failures % 2 == 1 { drawn.use_one_pillar(edit rng) }
+  drawn
+}
+
+type Outcome = not_tiled | not_numbered | made(Puzzle)
+
+// Tiles and numbers one sketch.
+fn furnish(drawn: Sketch, order: Order, edit rng: Rng, edit squares_changed: Int) -> Outcome {
+  claim if result is :made(made) { is_hall_for(order, made) }
+
+  tables = tiler.tile(drawn, order.lesson, edit rng, edit squares_changed) else return :not_tiled
+  room = Room(order.width, order.height, tables)
+  if not has_every_feature(room, tables) { return :not_tiled }
+
+  plan = numbering.number(room, tables, order.level, edit rng) else return :not_numbered
+  :made(Puzzle.checked(plan, tables, order.lesson) else panic("a numbered plan has one answer"))
 }

@@ -153,6 +153,19 @@ test "an oversized room is tried as ordered, and is soon cut down to the usual n
   }
 }
 
+test "a hall from the smaller rooms keeps every rule of its order" {
+  set_time_limit(120s)
+  order = Order {
+    ..usual_order_for(lesson_with([(4, 6)]), each(Level.all), 1),
+    width: 14,
+    height: 16,
+  }
+
+  made = search_smaller_rooms(order, random.new(1)) else panic("one of them is filled")
+  expect_every_rule(order, made)
+  expect Rect(0, 0, 11, 11).contains(made.plan.room.extent())
+}
+
 test "a seed repeats its puzzle, and another seed doesn't" {
   first = make(usual_order([2, 3], :medium, 5))
   expect make(usual_order([2, 3], :medium, 5)).plan.clues == first.plan.clues

@@ -24,7 +24,13 @@ data Corner { dx: Int, dy: Int }
 type Tiler { layout: Layout, shapes: List<Shape>, pinwheels: List<Pinwheel> = [] }
 
 // Returns tables that don't overlap, or none if no place was found for a pinwheel or for a fact.
-pub fn tile(sketch: Sketch, lesson: Lesson, edit rng: Rng) -> List<Rect>? {
+// It adds the work that it took to `squares_changed`.
+pub fn tile(
+  sketch: Sketch,
+  lesson: Lesson,
+  edit rng: Rng,
+  edit squares_changed: Int,
+) -> List<Rect>? {
   var tiler = Tiler {
     layout: Layout(sketch.floor(), lesson),
     shapes: shapes_in(sketch.bounds, lesson),
@@ -46,6 +52,7 @@ pub fn tile(sketch: Sketch, lesson: Lesson, edit rng: Rng) -> List<Rect>? {
 
   if tiler.pinwheels.is_empty() { return none }
   tiler.improve(sketch.bounds.area() * trials_per_square, edit rng)
+  squares_changed += tiler.layout.squares_changed
   if tiler.layout.missing_facts().is_empty() { tiler.layout.tables() } else { none }
 }
 
@@ -175,11 +182,19 @@ fn Tiler.random_square(self, edit rng: Rng) -> Square {
 fn Tiler.refill(edit self, area: Rect, edit rng: Rng) {
   corner = random_corner(edit rng)
   first = corner.of(area)
+
+  // Most of a gap's squares slide to the same corner. If no table fits there, none will later.
+  var too_tight: Square? = none
   for row in 0..area.height() {
     for column in 0..area.width() {
       square = Square { x: first.x + column * corner.dx, y: first.y + row * corner.dy }
       if not @layout.is_gap(square.x, square.y) { continue }
-      if @snug_table(@slide(square, corner), corner, edit rng) is some(rect) { @layout.place(rect) }
+      start = @slide(square, corner)
+      if too_tight == start { continue }
+      match @snug_table(start, corner, edit rng) {
+        some(rect) => @layout.place(rect)
+        none => too_tight = start
+      }
     }
   }
 }

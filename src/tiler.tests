@@ -9,10 +9,10 @@ fn uncovered(drawn: Sketch, tables: [Rect]) -> Int {
 test "tables come from the lesson, stand apart on the floor and form a pinwheel" {
   times_table = each(2, 3, 5)
   lesson = Lesson { times_tables: [times_table], up_to: 10 }
-  var rng = random.new(each(0..3))
+  var rng = random.new(each(0..3)), work = 0
   drawn = sketch.draw(14, 13, times_table, edit rng)
   floor = drawn.floor()
-  tables = tile(drawn, lesson, edit rng) else panic("a pinwheel fits")
+  tables = tile(drawn, lesson, edit rng, edit work) else panic("a pinwheel fits")
   for rect in tables {
     expect lesson.allows(rect) and rect.area() > 1
     expect rect.squares().all(square => floor.get(square.x, square.y) is some(true))
@@ -29,10 +29,11 @@ test "tables come from the lesson, stand apart on the floor and form a pinwheel"
 }
 
 test "several times tables nearly always fill the sketch exactly, with varied tables" {
-  var rng = random.new(1), exact = 0
+  var rng = random.new(1), exact = 0, work = 0
   for _ in 0..10 {
     drawn = sketch.draw(12, 12, 2, edit rng)
-    tables = tile(drawn, Lesson { times_tables: [2, 3, 4, 5], up_to: 12 }, edit rng) else continue
+    tables = tile(drawn, Lesson { times_tables: [2, 3, 4, 5], up_to: 12 }, edit rng, edit work)
+      else continue
     if uncovered(drawn, tables) == 0 { exact += 1 }
     expect Set.of(tables.map(rect => rect.area())).size >= 6
   }
@@ -41,8 +42,8 @@ test "several times tables nearly always fill the sketch exactly, with varied ta
 }
 
 test "gives up where no table or no pinwheel fits" {
-  var rng = random.new(1)
+  var rng = random.new(1), work = 0
   times_table = each(7, 9)
   drawn = sketch.draw(8, 8, times_table, edit rng)
-  expect tile(drawn, Lesson { times_tables: [times_table], up_to: 12 }, edit rng) is none
+  expect tile(drawn, Lesson { times_tables: [times_table], up_to: 12 }, edit rng, edit work) is none
 }
