@@ -71,10 +71,9 @@ With `--replace`, if either new sheet can't be written, or something by either n
 replaced, both old sheets stay as they were. If a later failure costs you an old sheet, the message
 says which. A run that's killed may leave a key alone.
 
-Most puzzles take under a second, and one large times table alone takes a few seconds. A large room
-can take half a minute, and may come out smaller than `--size`. A times table from 13 to 21 alone
-can take minutes, and so can finding that an order can't be met. One above 21 needs a smaller times
-table beside it.
+Most puzzles take under a second, and large times tables take a few seconds. A large room can take
+half a minute. A room that keeps failing may come out smaller than `--size`, or than the default. A
+times table above 21 needs a smaller one beside it.
 
 `--from` and `--facts` make a room harder to fill. These times are for the default size:
 
@@ -82,8 +81,14 @@ table beside it.
 |-|-|
 | `--facts 7x8`, or `-t 6-9 --from 3`, or `-t 6-9 --facts 6x7,7x8,9x9` | about a second at most |
 | six facts up to 9x9, with `--from` up to 3 | a few seconds |
-| six facts near 12x12, or `--from 12`, or `-t 6-9` with `--from` from 6 to 9 | up to 20 seconds |
-| only a few large shapes, as with `-t 12 --from 6` or `-t 9 --from 9` | may be minutes, above all at `hard`, and may find nothing |
+| six facts near 12x12, or `-t 6-9` with `--from` from 6 to 9 | usually a few seconds, but allow half a minute |
+| `--from 12`, or `-t 2-12 --from 12`, or `-t 10,20`, or `-t 12,24` | often ten seconds, but allow half a minute |
+
+These orders can still take minutes, above all at `hard`, and may find nothing:
+- Only a few large shapes, as with `-t 12 --from 6`, `-t 9 --from 9` or `-t 12 --from 12`.
+- Only times tables above 12, and above all one alone, as with `-t 21`.
+- Only tiny tables in a large room, as with `-t 1 --up-to 3 -s 40x40`.
+- Any order that can't be met, unless its room is small.
 
 Facts that cover more than about two thirds of `--size` may get no puzzle, and it can take minutes
 to find that out. If one is too long for `--size`, or together they'd fill it, the run stops at once.
@@ -138,8 +143,10 @@ is only tested.**
 
 **Also only tested:**
 - That the search finds a puzzle in good time, and that the options are read correctly. After a
-  change to the search, run slow/every_order.sh, which tries large rooms, and
-  slow/facts_in_time.sh, which times orders with `--from` and `--facts`. Neither is in the gate.
+  change to the search, run the scripts in slow/, which aren't in the gate. They time large rooms,
+  orders with `--from` and `--facts`, pairs of large times tables, and many blanks.
+- That swapping the numbers of `--size` never decides whether there's a hall, and that a turned hall
+  is the one that the swapped order gets.
 - That the summary and the key list the facts, and that the worksheet shows no trace of them or of
   `--from`.
 - That `--blank` doesn't change the hall, that the key underlines just the worksheet's blanks, and
