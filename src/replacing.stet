@@ -9,6 +9,8 @@ pub data Interrupted { cause: io.Error, lost: List<Path> }
 // Hidden names in the sheets' folder. Runs take turns there, so they can all use the same ones.
 data Scratch { new_key: Path, new_worksheet: Path, old_worksheet: Path }
 
+fn Scratch.paths(self) -> List<Path> { [@new_key, @new_worksheet, @old_worksheet] }
+
 // The caller holds the folder's lock.
 pub fn replace_both(folder: Path, key: Sheet, worksheet: Sheet) {
   // No sheet is moved until both new ones have been written.
@@ -23,7 +25,11 @@ pub fn replace_both(folder: Path, key: Sheet, worksheet: Sheet) {
     old_worksheet: "{folder}/.banquet-old-worksheet",
   }
 
-  scratch.clear()  // A killed run may have left some.
+  // What a killed run left has to go, or it could be taken for this run's.
+  for path in scratch.paths() {
+    if io.exists(path) { io.remove(path) }
+  }
+
   scratch.write(key, worksheet) catch e {
     scratch.clear()
     fail e
@@ -83,7 +89,7 @@ fn Scratch.write(self, key: Sheet, worksheet: Sheet) {
 
 // What can't be removed now is left for the next run, and doesn't change how this one ends.
 fn Scratch.clear(self) {
-  for path in [@new_key, @new_worksheet, @old_worksheet] {
+  for path in @paths() {
     io.remove(path) catch _ {}
   }
 }
