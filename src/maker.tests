@@ -236,3 +236,12 @@ test "an order that fails both ways round gives the reason for the way that was 
   expect make(Order { ..order, width: 6, height: 10 }) fails :cannot_tile
   expect make(Order { ..order, width: 10, height: 6 }) fails :cannot_reach_level
 }
+
+test "any hall keeps every rule, and its grade, when it's turned" {
+  set_time_limit(120s)
+  order = Order { ..usual_order([3, 4], each(Level.all), each(1..=6)), width: 9, height: 12 }
+  lying = make(Order { ..order, width: 12, height: 9 })
+  standing = turn_to_fit(lying, order)
+  expect_every_rule(order, standing)
+  expect grade.of(standing.plan) == grade.of(lying.plan)
+}
