@@ -20,15 +20,15 @@ None.
 10. The summary names exactly the chosen times tables that the puzzle lacks.
 11. A saved puzzle has a table in the shape of each fact in `--facts`, either way round.
 12. The key marks every table that is one of those facts, and no other.
-13. An order with no `--facts`, and with `--from` at 1, prints and saves just what it did before
-    there were such options.
+13. An order that an earlier version saved within five seconds prints and saves the same bytes,
+    apart from its count of pinwheels. So the limits on the searches' work mustn't be lowered.
 14. `--blank` doesn't change the hall: its room, its tables, its numbers' squares, its level and its
     counts.
 15. The worksheet has exactly `--blank` blanks, on just the squares whose numbers the key underlines.
 16. A blank's number can't be read from the worksheet, even by opening its file as text.
-17. An order with `--blank` at 0, or without it, prints and saves just what it did before there was
-    such an option.
+17. `--blank 0` and `--from 1` print and save just what the order does without them.
 18. A `--replace` that can't write both new sheets leaves both old ones as they were.
+19. The same seed and options give the same result on any machine, however fast or busy.
 
 ## Other rules
 - A table's shape, and not only its area, comes from a chosen times table. With only the 12 times
@@ -51,7 +51,8 @@ None.
 - If a room that's no larger than usual keeps failing for several seconds' worth of work, smaller
   square ones are tried, down to half the usual side. If none will do, the search goes on as it was.
 - A hall that's turned to fit gets a quarter turn clockwise. Its pinwheels are colored and counted,
-  and its blanks picked, after that.
+  and its blanks picked, after that. As in any hall, a narrow table's label may run along it.
+- A run doesn't say that its room has shrunk, and prints nothing while it searches.
 - With `--facts`, a hall may have a single pillar, off center, in place of rows of them.
 - A fact may be the shape of several tables. A long number is drawn a little smaller in its ring.
 - Spaces are allowed around the numbers in `--facts`, as in `-t`. Only a small `x` joins them.
@@ -83,4 +84,5 @@ None.
   folder with something in it. A link by the worksheet's name is replaced, and not what it leads to.
 - A `--replace` that's killed, or whose disk won't remove them, may leave hidden files whose names
   begin with `.banquet-`. The next `--replace` in that folder removes them.
+- A folder that can't be locked is refused.
 - `--out` through a link that leaves the current folder is refused.

@@ -129,6 +129,7 @@ That a pupil never has to guess is checked on every run, by a solver that only e
 **It's also proved that:**
 - A run makes one puzzle, and saves only what was drawn from it. The worksheet is drawn from the
   options and the pupil's puzzle, which holds neither the key nor the blanks' numbers.
+- The puzzle depends only on the seed and the options, and not on how fast or busy the machine is.
 - A floor of up to 40 by 40 is given a place on the sheet that holds all of it.
 - A table's label multiplies its two sides: a chosen times table, and then a number from `--from` to
   `--up-to`.

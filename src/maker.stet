@@ -101,7 +101,8 @@ fn has_space_for_facts(order: Order) -> Bool {
     and order.lesson.facts.sum(fact => fact.area()) < order.width * order.height
 }
 
-pub fn make(order: Order) -> Puzzle {
+// It can't read a clock, so the puzzle doesn't depend on how fast or busy the machine is.
+pub fn make(order: Order) -> Puzzle uses nothing {
   claim if succeeds {
     result.lesson == order.lesson
       and grade.of(result.plan).level() == order.level
