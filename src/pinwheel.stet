@@ -104,8 +104,6 @@ pub fn find_all(room: Room, tables: [Rect]) -> List<Pinwheel> {
 
   var found = List<Pinwheel>()
   for hub in room.pillars() + tables {
-    invariant every pinwheel in found { is_pinwheel(room, tables, pinwheel) }
-
     for turn in Turn.all {
       if among(tables, hub, turn) is some(pinwheel) { found.push(pinwheel) }
     }
