@@ -1,6 +1,7 @@
 import ./brute_force
 import ./lesson { Lesson }
-import ./maker { Order }
+import ./maker
+import ./order { Order }
 import ./sample
 
 fn small_hall(seed: Int) -> Puzzle {

@@ -5,7 +5,7 @@ import ./floor_art { ink, unit }
 import ./geometry { Rect, Square }
 import ./grade
 import ./label
-import ./maker { Order }
+import ./order { Order }
 import ./page
 import ./pinwheel { Pinwheel }
 import ./puzzle { Puzzle }

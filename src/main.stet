@@ -4,8 +4,9 @@ import io
 import system
 import ./grade
 import ./key
-import ./maker { GaveUp, Order }
+import ./maker
 import ./options { Options }
+import ./order { GaveUp, Order, max_side }
 import ./puzzle { Puzzle }
 import ./replacing { Interrupted, Sheet }
 import ./worksheet
@@ -74,7 +75,7 @@ fn advice(order: Order, reason: GaveUp) -> Text {
   if order.lesson.from > 1 { easier.add(" or a lower --from") }
   if not order.lesson.facts.is_empty() { easier.add(" or other --facts") }
   match reason {
-    :facts_too_large if min(order.width, order.height) == maker.max_side => "these facts don't fit in a {size} hall, and there's no larger --size. Try fewer or smaller --facts."
+    :facts_too_large if min(order.width, order.height) == max_side => "these facts don't fit in a {size} hall, and there's no larger --size. Try fewer or smaller --facts."
     :facts_too_large =>
       "these facts don't fit in a {size} hall. Try a larger --size, or fewer or smaller --facts."
     :cannot_tile => "found no {size} hall with a pillar, an alcove and a pinwheel for {wanted}. Try another --size{easier}, or add a smaller times table."

@@ -1,7 +1,9 @@
 import ./brute_force
 import ./by_the_book
 import ./geometry { Rect }
+import ./grade { Level }
 import ./lesson { FactorPair }
+import ./order { SideLength }
 
 fn usual_order(times_tables: List<Int>, level: Level, seed: Int) -> Order {
   usual_order_for(Lesson { times_tables, up_to: 12 }, level, seed)
@@ -92,8 +94,8 @@ test "a fact that no pillar in the middle would leave space for still gets a puz
 
 test "a room that shrinks stays long enough and large enough for its facts" (
   sides: [TimesTable; 4],
-  width: Side,
-  height: Side,
+  width: SideLength,
+  height: SideLength,
 ) {
   lesson = lesson_with([(sides[0], sides[1]), (sides[2], sides[3])])
   (last_width, last_height) =
@@ -137,8 +139,8 @@ type TimesTable = Int where 1 <= it <= max_side
 
 test "an oversized room is tried as ordered, and is soon cut down to the usual number of squares" (
   times_table: TimesTable,
-  width: Side,
-  height: Side,
+  width: SideLength,
+  height: SideLength,
 ) {
   usual = usual_order([times_table], :easy, 1)
   order = Order { ..usual, width, height }

@@ -4,7 +4,7 @@ import system
 import ./geometry { Rect }
 import ./grade { Level }
 import ./lesson { FactorPair, Lesson, Multiplier }
-import ./maker { BlankCount, Order, Side }
+import ./order { BlankCount, Order, SideLength, max_side, usual_side }
 
 const max_facts = 6
 
@@ -49,7 +49,7 @@ pub TimesTables is FromText {
       (first, last) = item.cut('-')
       low = try first.trim().to_int()
       high = try (last else first).trim().to_int()
-      if not (1 <= low <= high <= maker.max_side) { return none }
+      if not (1 <= low <= high <= max_side) { return none }
       for number in low..=high { numbers.push_unique(number) }
     }
 
@@ -74,7 +74,7 @@ pub FactList is FromText {
     for item in text.split(',') {
       (first, second) = item.cut('x')
       pair = FactorPair(try first.trim().to_int(), try (try second).trim().to_int())
-      if pair.smaller < 1 or pair.larger > maker.max_side { return none }
+      if pair.smaller < 1 or pair.larger > max_side { return none }
       facts.push(TypedFact { typed: item.trim(), pair })
     }
 
@@ -82,7 +82,7 @@ pub FactList is FromText {
   }
 }
 
-pub type RoomSize { width: Side, height: Side }
+pub type RoomSize { width: SideLength, height: SideLength }
 
 pub RoomSize is Shown {
   fn text(self) -> Text { "{@width}x{@height}" }
@@ -94,8 +94,8 @@ pub RoomSize is FromText {
   fn read(text: Str) -> RoomSize? {
     (width, height) = text.cut('x')
     RoomSize {
-      width: try Side.of(try width.to_int()),
-      height: try Side.of(try (try height).to_int()),
+      width: try SideLength.of(try width.to_int()),
+      height: try SideLength.of(try (try height).to_int()),
     }
   }
 }
@@ -138,7 +138,7 @@ fn refusal(message: Str) -> cli.Error { cli.invalid("banquet", system.unquoted_l
 // Fails if there are too many facts, or one that no table could be.
 pub fn Options.order(self, seed: Int) -> Order {
   lesson = @lesson()
-  side = maker.usual_side(lesson)
+  side = usual_side(lesson)
   size = @size else RoomSize { width: side, height: side }
   Order { lesson, width: size.width, height: size.height, level: @level, seed, blanks: @blank }
 }

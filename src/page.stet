@@ -4,7 +4,7 @@ import ./floor_art { ink, unit }
 import ./geometry { Rect }
 import ./grade { Level }
 import ./lesson { Lesson }
-import ./maker { Order, max_side }
+import ./order { Order, max_side }
 
 // The part of the page that's printed, and a page unit's length on paper. The browser adds margins.
 // With half an inch of them, the frame fits across A4 and down US Letter.

@@ -1,6 +1,6 @@
 // A puzzle that was drawn by hand, with 13 tables, 1 pillar, 3 alcoves and 2 pinwheels.
 import ./lesson { Lesson }
-import ./maker { Order }
+import ./order { Order }
 import ./pictures { plan_of, tables_of }
 import ./puzzle { Puzzle }
 

@@ -3,7 +3,7 @@
 import markup
 import ./floor_art { ink }
 import ./geometry { Rect }
-import ./maker { Order }
+import ./order { Order }
 import ./page
 import ./plan { Plan }
 
