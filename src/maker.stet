@@ -11,7 +11,7 @@ import ./plan { Clue, Plan }
 import ./puzzle { Puzzle }
 import ./room { Room, has_alcove, has_pillar }
 import ./sketch { Sketch }
-import ./tiler
+import ./tiler { Tiling }
 
 const max_sketches = 300
 const max_numberings = 25
@@ -22,9 +22,9 @@ const max_numberings = 25
 const squares_before_shrinking = 12_000
 const squares_per_shrink = 1_500
 
-// Large tables may seldom fill even a room of the usual size. Once the tiler has changed this many
-// squares in one, which takes several seconds, the search tries some smaller rooms.
-const squares_changed_before_detour = 500_000_000
+// Large tables may seldom fill even a room of the usual size. Once the tiler has done this much
+// work in one, which takes several seconds, the search tries some smaller rooms.
+const tiling_work_before_detour = 500_000_000
 const sketches_per_smaller_room = 3
 
 // Whether a room has more squares than the lesson needs. The more it has, the harder it is to fill
@@ -125,27 +125,25 @@ fn has_every_feature(room: Room, tables: [Rect]) -> Bool {
 fn search(order: Order, edit rng: Rng) -> Puzzle {
   claim if succeeds { is_hall_for(order, result) }
 
-  var numberings = 0, squares_tried = 0, squares_changed = 0, has_made_detour = false
+  var numberings = 0, squares_tried = 0, work = 0, has_made_detour = false
   var reason = GaveUp.cannot_tile
   for failures in 0..max_sketches {
     (width, height) = size_to_try(order, squares_tried)
     squares_tried += width * height
 
     drawn = next_sketch(order.lesson, width, height, failures, edit rng)
-    outcome = furnish(drawn, order, edit rng, edit squares_changed)
+    Attempt { outcome, tiling_work } = furnish(drawn, order, edit rng)
     if outcome is :made(made) { return made }
     if outcome is :not_numbered { reason = :cannot_reach_level }
 
     // An oversized room is going to shrink anyway, so its failures don't count.
-    if is_oversized(order.lesson, width, height) {
-      squares_changed = 0
-      continue
-    }
+    if is_oversized(order.lesson, width, height) { continue }
 
     if outcome is :not_numbered { numberings += 1 }
     if numberings == max_numberings { break }
 
-    if squares_changed >= squares_changed_before_detour and not has_made_detour {
+    work += tiling_work
+    if work >= tiling_work_before_detour and not has_made_detour {
       if search_smaller_rooms(order, rng) is some(made) { return made }
       has_made_detour = true
     }
@@ -162,11 +160,11 @@ fn search_smaller_rooms(order: Order, seeded: Rng) -> Puzzle? {
 
   usual = usual_side(order.lesson)
   largest = min(usual, min(order.width, order.height)) * 5 / 6
-  var rng = copy seeded, failures = 0, squares_changed = 0
+  var rng = copy seeded, failures = 0
   for side in reverse max(usual / 2, min_side)..=largest {
     for _ in 0..sketches_per_smaller_room {
       drawn = next_sketch(order.lesson, side, side, failures, edit rng)
-      if furnish(drawn, order, edit rng, edit squares_changed) is :made(made) { return made }
+      if furnish(drawn, order, edit rng).outcome is :made(made) { return made }
       failures += 1
     }
   }
@@ -186,11 +184,26 @@ fn next_sketch(lesson: Lesson, width: Int, height: Int, failures: Int, edit rng:
 
 type Outcome = not_tiled | not_numbered | made(Puzzle)
 
+data Attempt { outcome: Outcome, tiling_work: Int }
+
 // Tiles and numbers one sketch.
-fn furnish(drawn: Sketch, order: Order, edit rng: Rng, edit squares_changed: Int) -> Outcome {
+fn furnish(drawn: Sketch, order: Order, edit rng: Rng) -> Attempt {
+  claim if result.outcome is :made(made) { is_hall_for(order, made) }
+
+  Tiling { tables, work } = tiler.tile(drawn, order.lesson, edit rng)
+  outcome = if tables is some(laid) {
+    build_around(laid, order, edit rng)
+  } else {
+    Outcome.not_tiled
+  }
+
+  Attempt { outcome, tiling_work: work }
+}
+
+// Builds the room around the tables, and numbers them.
+fn build_around(tables: List<Rect>, order: Order, edit rng: Rng) -> Outcome {
   claim if result is :made(made) { is_hall_for(order, made) }
 
-  tables = tiler.tile(drawn, order.lesson, edit rng, edit squares_changed) else return :not_tiled
   room = Room(order.width, order.height, tables)
   if not has_every_feature(room, tables) { return :not_tiled }
 

@@ -23,20 +23,20 @@ data Corner { dx: Int, dy: Int }
 
 type Tiler { layout: Layout, shapes: List<Shape>, pinwheels: List<Pinwheel> = [] }
 
-// Returns tables that don't overlap, or none if no place was found for a pinwheel or for a fact.
-// It adds the work that it took to `squares_changed`.
-pub fn tile(
-  sketch: Sketch,
-  lesson: Lesson,
-  edit rng: Rng,
-  edit squares_changed: Int,
-) -> List<Rect>? {
+// `tables` don't overlap, and are none if no place was found for a pinwheel or for a fact.
+//
+// `work` stands in for time, and is how many squares the tiler changed. It's 0 if no pinwheel fits,
+// whatever it took to find that out. The search goes by it, so seeds depend on just how it's
+// counted.
+pub data Tiling { tables: List<Rect>?, work: Int }
+
+pub fn tile(sketch: Sketch, lesson: Lesson, edit rng: Rng) -> Tiling {
   var tiler = Tiler {
     layout: Layout(sketch.floor(), lesson),
     shapes: shapes_in(sketch.bounds, lesson),
   }
 
-  if tiler.shapes.is_empty() { return none }
+  if tiler.shapes.is_empty() { return Tiling { tables: none, work: 0 } }
 
   // Pinwheels make a room harder to fill, as pillars do, so a plain sketch gets few of either.
   wanted = 1 + min(sketch.hall.area() / squares_per_pinwheel, sketch.pillars.size / 2)
@@ -50,10 +50,12 @@ pub fn tile(
     }
   }
 
-  if tiler.pinwheels.is_empty() { return none }
+  if tiler.pinwheels.is_empty() { return Tiling { tables: none, work: 0 } }
   tiler.improve(sketch.bounds.area() * trials_per_square, edit rng)
-  squares_changed += tiler.layout.squares_changed
-  if tiler.layout.missing_facts().is_empty() { tiler.layout.tables() } else { none }
+  Tiling {
+    tables: if tiler.layout.missing_facts().is_empty() { tiler.layout.tables() } else { none },
+    work: tiler.layout.squares_changed,
+  }
 }
 
 // A single square is left out, since it needs no thought and has no space for a label.
