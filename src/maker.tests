@@ -2,18 +2,18 @@ import ./brute_force
 import ./by_the_book
 import ./geometry { Rect }
 import ./grade { Level }
-import ./lesson { FactorPair }
-import ./order { SideLength }
+import ./lesson { FactorPair, Lesson }
+import ./order { usual_side }
 
-fn usual_order(times_tables: List<Int>, level: Level, seed: Int) -> Order {
+pub fn usual_order(times_tables: List<Int>, level: Level, seed: Int) -> Order {
   usual_order_for(Lesson { times_tables, up_to: 12 }, level, seed)
 }
 
-fn usual_order_for(lesson: Lesson, level: Level, seed: Int) -> Order {
+pub fn usual_order_for(lesson: Lesson, level: Level, seed: Int) -> Order {
   Order { lesson, width: usual_side(lesson), height: usual_side(lesson), level, seed }
 }
 
-fn expect_every_rule(order: Order, made: Puzzle) {
+pub fn expect_every_rule(order: Order, made: Puzzle) {
   expect brute_force.answers(made.plan).map(answer => Set.of(answer)) == [Set.of(made.key)]
   for clue in made.plan.clues {
     expect order.lesson.times_tables.any(
@@ -60,7 +60,7 @@ test "the usual room is large enough for times tables that start late" {
   expect_every_rule(order, make(order))
 }
 
-fn lesson_with(facts: [(Int, Int)]) -> Lesson {
+pub fn lesson_with(facts: [(Int, Int)]) -> Lesson {
   Lesson {
     times_tables: [2, 3, 4, 5, 6, 7, 8],
     up_to: 12,
@@ -92,19 +92,6 @@ test "a fact that no pillar in the middle would leave space for still gets a puz
   expect_every_rule(order, make(order))
 }
 
-test "a room that shrinks stays long enough and large enough for its facts" (
-  sides: [TimesTable; 4],
-  width: SideLength,
-  height: SideLength,
-) {
-  lesson = lesson_with([(sides[0], sides[1]), (sides[2], sides[3])])
-  (last_width, last_height) =
-    size_to_try(Order { lesson, width, height, level: :easy, seed: 1 }, 500_000)
-  expect sides.all(side => last_width >= min(side, width) and last_height >= min(side, height))
-  squares = sides[0] * sides[1] + sides[2] * sides[3]
-  expect last_width * last_height >= min(squares + 1, width * height)
-}
-
 test "small and narrow rooms keep every rule" {
   (width, height) = each((6, 6), (6, 14), (15, 6), (7, 8))
   order = Order {
@@ -133,39 +120,6 @@ test "a room that's narrower than its order still has an alcove" {
   // This order used to get a room whose only recess was more than half as wide as the floor.
   order = Order { ..usual_order([4], :easy, 22), width: 9, height: 14 }
   expect by_the_book.alcoves(make(order).plan.room).size > 0
-}
-
-type TimesTable = Int where 1 <= it <= max_side
-
-test "an oversized room is tried as ordered, and is soon cut down to the usual number of squares" (
-  times_table: TimesTable,
-  width: SideLength,
-  height: SideLength,
-) {
-  usual = usual_order([times_table], :easy, 1)
-  order = Order { ..usual, width, height }
-  expect size_to_try(order, 10_000) == (width, height)
-
-  (last_width, last_height) = size_to_try(order, 55_000)
-  expect min(width, usual.width) <= last_width <= width
-  expect min(height, usual.height) <= last_height <= height
-  expect last_width * last_height <= usual.width * usual.height
-  if width * height <= usual.width * usual.height {
-    expect (last_width, last_height) == (width, height)
-  }
-}
-
-test "a hall from the smaller rooms keeps every rule of its order" {
-  set_time_limit(120s)
-  order = Order {
-    ..usual_order_for(lesson_with([(4, 6)]), each(Level.all), 1),
-    width: 14,
-    height: 16,
-  }
-
-  made = search_smaller_rooms(order, random.new(1)) else panic("one of them is filled")
-  expect_every_rule(order, made)
-  expect Rect(0, 0, 11, 11).contains(made.plan.room.extent())
 }
 
 test "a seed repeats its puzzle, and another seed doesn't" {
