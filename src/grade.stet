@@ -13,7 +13,8 @@ pub table Level | least_effort: Int | aim: Int {
   hard          | 60                | 100
 }
 
-pub data Grade { factor_pairs: Int, positions: Int, floor_area: Int }
+// The wrong factor pairs and positions of all the numbers together.
+pub data Grade { wrong_pairs: Int, wrong_positions: Int, floor_area: Int }
 
 // How many factor pairs have a position. Each pair is known by its smaller factor.
 spec fn factor_pair_count(plan: Plan, clue: Clue) -> Int {
@@ -29,14 +30,14 @@ spec fn is_short_side(plan: Plan, clue: Clue, factor: Int) -> Bool {
 // The plan has to have an answer.
 pub fn of(plan: Plan) -> Grade {
   // `positions_for` and `floor_squares` are proved to list each position or square just once.
-  claim result.factor_pairs == plan.clues.sum(clue => factor_pair_count(plan, clue) - 1)
-  claim result.positions == plan.clues.sum(clue => plan.positions_for(clue).size - 1)
+  claim result.wrong_pairs == plan.clues.sum(clue => factor_pair_count(plan, clue) - 1)
+  claim result.wrong_positions == plan.clues.sum(clue => plan.positions_for(clue).size - 1)
   claim result.floor_area == plan.room.floor_squares().size
 
   counts = plan.clues.map(clue => wrong_choices(plan, clue))
   Grade {
-    factor_pairs: counts.sum(each => each.factor_pairs),
-    positions: counts.sum(each => each.positions),
+    wrong_pairs: counts.sum(each => each.factor_pairs),
+    wrong_positions: counts.sum(each => each.positions),
     floor_area: plan.room.floor_squares().size,
   }
 }
@@ -61,10 +62,10 @@ pub fn wrong_choices(plan: Plan, clue: Clue) -> WrongChoices {
 pub fn WrongChoices.total(self) -> Int { @factor_pairs + @positions }
 
 // Eliminations for each 100 squares of floor, so that a level means the same in any size of room.
-pub fn Grade.effort(self) -> Int { 100 * (@factor_pairs + @positions) / @floor_area }
+pub fn Grade.effort(self) -> Int { 100 * (@wrong_pairs + @wrong_positions) / @floor_area }
 
 pub fn Grade.level(self) -> Level {
-  spec eliminations = @factor_pairs + @positions
+  spec eliminations = @wrong_pairs + @wrong_positions
   claim if @floor_area > 0 {
     match result {
       :easy => 100 * eliminations < 40 * @floor_area
@@ -78,8 +79,8 @@ pub fn Grade.level(self) -> Level {
 }
 
 pub fn Grade.describe(self) -> Text {
-  pairs = @factor_pairs.with_noun("factor pair", "factor pairs")
-  "{@level().name}, with {pairs} and {@positions.with_noun("position", "positions")} to eliminate"
+  pairs = @wrong_pairs.with_noun("factor pair", "factor pairs")
+  "{@level().name}, with {pairs} and {@wrong_positions.with_noun("position", "positions")} to eliminate"
 }
 
 proof fn distinct_factors_count(factors: [Int], area: Int) {

@@ -6,19 +6,20 @@ test "counts the wrong factor pairs and positions that fit on the floor" {
   plan = plan_of([".4..", "...4"])
   expect wrong_choices(plan, plan.clues[0]) == WrongChoices { factor_pairs: 1, positions: 2 }
   expect wrong_choices(plan, plan.clues[1]) == WrongChoices { factor_pairs: 1, positions: 1 }
-  expect of(plan) == Grade { factor_pairs: 2, positions: 3, floor_area: 8 }
+  expect of(plan) == Grade { wrong_pairs: 2, wrong_positions: 3, floor_area: 8 }
 }
 
 test "a pair that's turned around is another position, and not another pair" {
-  expect of(plan_of(["2.", ".2"])) == Grade { factor_pairs: 0, positions: 2, floor_area: 4 }
+  expect of(plan_of(["2.", ".2"])) == Grade { wrong_pairs: 0, wrong_positions: 2, floor_area: 4 }
 }
 
 test "a plan with no choices has nothing to eliminate" {
-  expect of(plan_of(["3..#", "2.##"])) == Grade { factor_pairs: 0, positions: 0, floor_area: 5 }
+  expect of(plan_of(["3..#", "2.##"]))
+    == Grade { wrong_pairs: 0, wrong_positions: 0, floor_area: 5 }
 }
 
 fn level_at(eliminations: Int) -> Level {
-  Grade { factor_pairs: 10, positions: eliminations - 10, floor_area: 200 }.level()
+  Grade { wrong_pairs: 10, wrong_positions: eliminations - 10, floor_area: 200 }.level()
 }
 
 test "the levels begin at 40 and 60 eliminations for each 100 squares" {
@@ -33,8 +34,8 @@ test "random plans get the grade that the README describes" {
     (plan, key) = random_plan(seed)
     graded = of(plan)
     expect by_the_book.work(plan, key) == Work {
-      factor_pairs: graded.factor_pairs,
-      positions: graded.positions,
+      factor_pairs: graded.wrong_pairs,
+      positions: graded.wrong_positions,
       level: graded.level().name,
     }
 

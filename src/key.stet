@@ -26,13 +26,13 @@ pub fn draw(order: Order, made: Puzzle) -> Text {
   for index, rect in made.key {
     clue = made.plan.clues.first_where(each => rect.covers(each.square))
       else panic("a table holds a number")
-    fact = made.lesson.fact_for(rect) else panic("a table is in the lesson")
+    multiplication = made.lesson.multiplication_for(rect) else panic("a table is in the lesson")
     pieces.push(tablecloth(rect, colors[index]))
     is_marked = made.lesson.asks_for(rect)
     if is_marked { pieces.push(mark(rect, clue.square)) }
     pieces.push(floor_art.number(clue, is_ringed: is_marked))
     if made.handout.blanks.has(clue.square) { pieces.push(floor_art.underline(clue, is_marked)) }
-    pieces.push(lettering(label.fit(fact, rect, clue.square, largest_font)))
+    pieces.push(lettering(label.fit(multiplication, rect, clue.square, largest_font)))
   }
 
   page.compose(order, "answer key", teachers_notes(order, made), "{pieces}", extent)

@@ -1,6 +1,6 @@
 import random
 import ./by_the_book
-import ./lesson { FactorPair, Lesson }
+import ./lesson { Fact, Lesson }
 import ./numbering
 import ./read_back
 import ./room { Room }
@@ -25,7 +25,7 @@ test "tells the teacher what the hall has, how hard it is and which hall it is" 
 }
 
 test "lists the facts, says how they're marked, and gives them in the options" {
-  lesson = Lesson { ..sample.order(1).lesson, facts: [FactorPair(1, 3), FactorPair(2, 2)] }
+  lesson = Lesson { ..sample.order(1).lesson, facts: [Fact(1, 3), Fact(2, 2)] }
   made = Puzzle.checked(sample.made().plan, sample.made().key, lesson) else panic("it has both")
   plain = read_back.wording(sample_key(1))
   wording = read_back.wording(draw(Order { ..sample.order(1), lesson }, made))
@@ -99,7 +99,7 @@ test "the longest options stay on the paper" {
 }
 
 test "shows every number, underlines the blanks and says so, with or without facts" {
-  facts: List<FactorPair> = if each(false, true) { [FactorPair(2, 2)] } else { [] }
+  facts: List<Fact> = if each(false, true) { [Fact(2, 2)] } else { [] }
   order = Order { ..sample.order(1), lesson: Lesson { ..sample.order(1).lesson, facts } }
   whole =
     Puzzle.checked(sample.made().plan, sample.made().key, order.lesson) else panic("it has it")

@@ -1,7 +1,7 @@
 // Fits a table's multiplication into the space beside its number. Lengths are in floor units.
 import ./floor_art { unit }
 import ./geometry { Rect, Square }
-import ./lesson { Fact }
+import ./lesson { Multiplication }
 
 const margin = 22  // at both ends together
 
@@ -9,7 +9,12 @@ const margin = 22  // at both ends together
 pub data Label { text: Text, space: Rect, font_size: Int, is_turned: Bool }
 
 // The table has to have more than one square.
-pub fn fit(fact: Fact, rect: Rect, number_at: Square, largest_font: Int) -> Label {
+pub fn fit(
+  multiplication: Multiplication,
+  rect: Rect,
+  number_at: Square,
+  largest_font: Int,
+) -> Label {
   spaces = [
     Rect { ..rect, top: number_at.y + 1 },
     Rect { ..rect, bottom: number_at.y },
@@ -17,7 +22,7 @@ pub fn fit(fact: Fact, rect: Rect, number_at: Square, largest_font: Int) -> Labe
     Rect { ..rect, right: number_at.x },
   ].filter(space => space.area() > 0)
 
-  product = "{fact.times_table} × {fact.multiplier}"
+  product = "{multiplication.times_table} × {multiplication.multiplier}"
   full = best_label("{product} = {rect.area()}", spaces, largest_font)
   short = best_label(product, spaces, largest_font)
 

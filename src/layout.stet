@@ -1,7 +1,7 @@
 // A partly tiled floor. It keeps a running cost for how poor a puzzle it would make, and can undo
 // a trial.
 import ./geometry { Grid, Rect, Square }
-import ./lesson { FactorPair, Lesson }
+import ./lesson { Fact, Lesson }
 
 // The costs are matters of taste, tuned by looking at worksheets. No rule depends on them.
 const gap_cost = 5   // at each of an uncovered square's four corners
@@ -65,8 +65,8 @@ pub fn Layout.tables(self) -> List<Rect> {
 }
 
 // The facts that were asked for, and have no table yet.
-pub fn Layout.missing_facts(self) -> List<FactorPair> {
-  var missing = List<FactorPair>()
+pub fn Layout.missing_facts(self) -> List<Fact> {
+  var missing = List<Fact>()
   for at, fact in @lesson.facts {
     if (@count_by_fact.get(at) else 0) == 0 { missing.push(fact) }
   }
@@ -122,9 +122,9 @@ fn Layout.apply(edit self, change: Change) {
   @squares_changed += rect.area()
   @cost += @outline_cost(rect)
 
-  fact = @lesson.fact_for(rect) else panic("only tables from the lesson are placed")
+  label = @lesson.multiplication_for(rect) else panic("only tables from the lesson are placed")
   same_area = count_others(edit @count_by_area, rect.area(), step)
-  same_times_table = count_others(edit @count_by_times_table, fact.times_table, step)
+  same_times_table = count_others(edit @count_by_times_table, label.times_table, step)
   @cost += step * @table_cost(rect, same_area)
   if same_times_table == 0 { @cost -= step * times_table_reward }
   if @lesson.facts.find_where(wanted => wanted.is_shape_of(rect)) is some(at)

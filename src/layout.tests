@@ -5,7 +5,7 @@ type Step = put(Place, Place, Length, Length) | keep | undo
 fn empty_layout() -> Layout {
   var floor = Grid.filled(7, 7, true)
   floor.fill(Rect(5, 5, 1, 1), false)
-  facts = [FactorPair(2, 2), FactorPair(2, 3)]
+  facts = [Fact(2, 2), Fact(2, 3)]
   Layout(floor, Lesson { times_tables: [1, 2, 3], up_to: 12, facts })
 }
 

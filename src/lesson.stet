@@ -3,19 +3,17 @@ import ./geometry { Rect }
 
 pub type Multiplier = Int where it >= 1
 
-// A multiplication from a times table, such as 7 × 4 from the 7 times table.
-pub data Fact { times_table: Int, multiplier: Int }
+// What a table is labeled with, such as 7 × 4 from the 7 times table.
+pub data Multiplication { times_table: Int, multiplier: Int }
 
-// A fact that's the same either way round, as 7 × 8 and 8 × 7 are.
-pub data FactorPair { smaller: Int, larger: Int }
+// A shape that the teacher asked for with --facts. 7 × 8 and 8 × 7 are the same fact.
+pub data Fact { smaller: Int, larger: Int }
 
-pub fn FactorPair.new(a: Int, b: Int) -> FactorPair {
-  FactorPair { smaller: min(a, b), larger: max(a, b) }
-}
+pub fn Fact.new(a: Int, b: Int) -> Fact { Fact { smaller: min(a, b), larger: max(a, b) } }
 
-pub fn FactorPair.area(self) -> Int { @smaller * @larger }
+pub fn Fact.area(self) -> Int { @smaller * @larger }
 
-pub fn FactorPair.is_shape_of(self, rect: Rect) -> Bool {
+pub fn Fact.is_shape_of(self, rect: Rect) -> Bool {
   (rect.width() == @smaller and rect.height() == @larger)
     or (rect.width() == @larger and rect.height() == @smaller)
 }
@@ -26,30 +24,30 @@ pub data Lesson {
   times_tables: List<Int>,
   from: Multiplier = 1,
   up_to: Int,
-  facts: List<FactorPair> = [],
+  facts: List<Fact> = [],
 }
 
-pub fn Lesson.teaches(self, fact: Fact) -> Bool {
-  @times_tables.has(fact.times_table) and @from <= fact.multiplier <= @up_to
+pub fn Lesson.teaches(self, multiplication: Multiplication) -> Bool {
+  @times_tables.has(multiplication.times_table) and @from <= multiplication.multiplier <= @up_to
 }
 
-// Returns the multiplication that labels a table, or none if the lesson has no such fact.
-pub fn Lesson.fact_for(self, rect: Rect) -> Fact? {
-  claim if result is some(fact) {
-    @times_tables.has(fact.times_table)
-      and @from <= fact.multiplier <= @up_to
-      and fact.times_table * fact.multiplier == rect.area()
-      and (fact.times_table == rect.width() or fact.times_table == rect.height())
+// Returns the multiplication that labels a table, or none if the lesson has no such shape.
+pub fn Lesson.multiplication_for(self, rect: Rect) -> Multiplication? {
+  claim if result is some(label) {
+    @times_tables.has(label.times_table)
+      and @from <= label.multiplier <= @up_to
+      and label.times_table * label.multiplier == rect.area()
+      and (label.times_table == rect.width() or label.times_table == rect.height())
   }
 
-  rows_first = Fact { times_table: rect.height(), multiplier: rect.width() }
-  columns_first = Fact { times_table: rect.width(), multiplier: rect.height() }
+  rows_first = Multiplication { times_table: rect.height(), multiplier: rect.width() }
+  columns_first = Multiplication { times_table: rect.width(), multiplier: rect.height() }
   if @teaches(rows_first) { return rows_first }
   if @teaches(columns_first) { return columns_first }
   none
 }
 
-pub fn Lesson.allows(self, rect: Rect) -> Bool { @fact_for(rect) is not none }
+pub fn Lesson.allows(self, rect: Rect) -> Bool { @multiplication_for(rect) is not none }
 
 // Whether a table is one of the facts that were asked for.
 pub fn Lesson.asks_for(self, rect: Rect) -> Bool {
@@ -65,7 +63,7 @@ pub fn Lesson.has_every_fact_in(self, tables: [Rect]) -> Bool {
   @facts.all(fact => tables.any(rect => fact.is_shape_of(rect)))
 }
 
-// The times tables that none of `tables` is a fact from. A table may serve two, whatever its label.
+// The times tables that none of `tables` comes from. A table may serve two, whatever its label.
 pub fn Lesson.missing_from(self, tables: [Rect]) -> List<Int> {
   claim every number: Int {
     result.has(number)

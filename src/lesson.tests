@@ -1,8 +1,10 @@
 fn sevens() -> Lesson { Lesson { times_tables: [7], up_to: 10 } }
 
 test "a label names the times table first, whichever way the table lies" {
-  expect sevens().fact_for(Rect(0, 0, 7, 4)) == Fact { times_table: 7, multiplier: 4 }
-  expect sevens().fact_for(Rect(2, 3, 4, 7)) == Fact { times_table: 7, multiplier: 4 }
+  expect sevens().multiplication_for(Rect(0, 0, 7, 4))
+    == Multiplication { times_table: 7, multiplier: 4 }
+  expect sevens().multiplication_for(Rect(2, 3, 4, 7))
+    == Multiplication { times_table: 7, multiplier: 4 }
 }
 
 test "a times table runs from × 1 to its end" {
@@ -30,7 +32,7 @@ test "a times table that starts later has no table before its start" {
 test "from × 3, a 2 by 6 table is 2 × 6, and serves the twos and not the sixes" {
   two_by_six = each(Rect(0, 0, 2, 6), Rect(3, 1, 6, 2))
   later = Lesson { times_tables: [2, 3, 4, 5, 6], from: 3, up_to: 12 }
-  expect later.fact_for(two_by_six) == Fact { times_table: 2, multiplier: 6 }
+  expect later.multiplication_for(two_by_six) == Multiplication { times_table: 2, multiplier: 6 }
   expect later.missing_from([two_by_six]) == [3, 4, 5, 6]
 }
 
@@ -40,8 +42,7 @@ test "long runs of times tables are shortened" {
 }
 
 test "a fact is the shape of a table either way round, and not of another with its area" {
-  expect FactorPair(8, 3) == FactorPair(3, 8)
-  expect FactorPair(3, 8).is_shape_of(each(Rect(1, 2, 3, 8), Rect(1, 2, 8, 3)))
-  expect not FactorPair(3, 8)
-    .is_shape_of(each(Rect(0, 0, 4, 6), Rect(0, 0, 3, 3), Rect(0, 0, 8, 8)))
+  expect Fact(8, 3) == Fact(3, 8)
+  expect Fact(3, 8).is_shape_of(each(Rect(1, 2, 3, 8), Rect(1, 2, 8, 3)))
+  expect not Fact(3, 8).is_shape_of(each(Rect(0, 0, 4, 6), Rect(0, 0, 3, 3), Rect(0, 0, 8, 8)))
 }

@@ -2,7 +2,7 @@ import ./brute_force
 import ./by_the_book
 import ./geometry { Rect }
 import ./grade { Level }
-import ./lesson { FactorPair, Lesson }
+import ./lesson { Fact, Lesson }
 import ./order { usual_side }
 
 pub fn usual_order(times_tables: List<Int>, level: Level, seed: Int) -> Order {
@@ -64,7 +64,7 @@ pub fn lesson_with(facts: [(Int, Int)]) -> Lesson {
   Lesson {
     times_tables: [2, 3, 4, 5, 6, 7, 8],
     up_to: 12,
-    facts: facts.map(((a, b)) => FactorPair(a, b)),
+    facts: facts.map(((a, b)) => Fact(a, b)),
   }
 }
 

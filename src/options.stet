@@ -3,7 +3,7 @@ import cli
 import system
 import ./geometry { Rect }
 import ./grade { Level }
-import ./lesson { FactorPair, Lesson, Multiplier }
+import ./lesson { Fact, Lesson, Multiplier }
 import ./order { BlankCount, Order, SideLength, max_side, usual_side }
 
 const max_facts = 6
@@ -58,12 +58,12 @@ pub TimesTables is FromText {
 }
 
 // A message about a fact gives it as it was `typed`.
-data TypedFact { typed: Text, pair: FactorPair }
+data TypedFact { typed: Text, fact: Fact }
 
 pub type FactList { facts: List<TypedFact> }
 
 pub FactList is Shown {
-  fn text(self) -> Text { @facts.map(fact => fact.typed).join(",") }
+  fn text(self) -> Text { @facts.map(each => each.typed).join(",") }
 }
 
 pub FactList is FromText {
@@ -73,9 +73,9 @@ pub FactList is FromText {
     var facts = List<TypedFact>()
     for item in text.split(',') {
       (first, second) = item.cut('x')
-      pair = FactorPair(try first.trim().to_int(), try (try second).trim().to_int())
-      if pair.smaller < 1 or pair.larger > max_side { return none }
-      facts.push(TypedFact { typed: item.trim(), pair })
+      fact = Fact(try first.trim().to_int(), try (try second).trim().to_int())
+      if fact.smaller < 1 or fact.larger > max_side { return none }
+      facts.push(TypedFact { typed: item.trim(), fact })
     }
 
     FactList { facts }
@@ -102,12 +102,12 @@ pub RoomSize is FromText {
 
 fn Options.lesson(self) -> Lesson {
   asked = @facts.flat_map(list => list.facts)
-  facts = Set.of(asked.map(fact => fact.pair)).keys().sorted_by(pair => (pair.smaller, pair.larger))
+  facts = Set.of(asked.map(each => each.fact)).keys().sorted_by(fact => (fact.smaller, fact.larger))
   if facts.size > max_facts { fail refusal("--facts has more than six different facts") }
 
   var named = @tables.flat_map(list => list.numbers)
   if named.is_empty() {
-    named = facts.map(pair => pair.smaller) + facts.map(pair => pair.larger)
+    named = facts.map(fact => fact.smaller) + facts.map(fact => fact.larger)
   }
 
   times_tables: List<Int> = if named.is_empty() {
@@ -118,12 +118,12 @@ fn Options.lesson(self) -> Lesson {
 
   lesson = Lesson { times_tables, from: @from, up_to: @up_to, facts }
 
-  for TypedFact { typed, pair } in asked {
-    if pair.area() == 1 {
+  for TypedFact { typed, fact } in asked {
+    if fact.area() == 1 {
       fail refusal("--facts has {typed}, but no table is a single square")
     }
 
-    if not lesson.allows(Rect(0, 0, pair.smaller, pair.larger)) {
+    if not lesson.allows(Rect(0, 0, fact.smaller, fact.larger)) {
       fail refusal(
         "--facts has {typed}, which the times tables, --from and --up-to allow neither way round"
       )

@@ -31,7 +31,7 @@ test "each option reaches the order" {
     replace: false,
   }
 
-  lesson = Lesson { times_tables: [3, 7], from: 4, up_to: 9, facts: [FactorPair(7, 8)] }
+  lesson = Lesson { times_tables: [3, 7], from: 4, up_to: 9, facts: [Fact(7, 8)] }
   expect chosen.order(5)
     == Order { lesson, width: 11, height: 13, level: :hard, seed: 5, blanks: 2 }
 }
@@ -118,8 +118,7 @@ test "facts add up, whatever their order, and give the times tables if there's n
 }
 
 test "reads a list of facts with numbers from 1 to 40" {
-  expect FactList.read("40x1, 7x8")?.facts.map(fact => fact.pair)
-    == [FactorPair(1, 40), FactorPair(7, 8)]
+  expect FactList.read("40x1, 7x8")?.facts.map(each => each.fact) == [Fact(1, 40), Fact(7, 8)]
   expect FactList.read(
     each(
       "",

@@ -25,8 +25,8 @@ pub data Order {
 pub fn Order.command(self) -> Text {
   tables = @lesson.runs("-").join(",")
   from = if @lesson.from == 1 { "" } else { " --from {@lesson.from}" }
-  pairs = @lesson.facts.map(fact => "{fact.smaller}x{fact.larger}").join(",")
-  facts = if pairs.is_empty() { "" } else { " --facts {pairs}" }
+  listed = @lesson.facts.map(fact => "{fact.smaller}x{fact.larger}").join(",")
+  facts = if listed.is_empty() { "" } else { " --facts {listed}" }
   blank = if @blanks == 0 { "" } else { " --blank {@blanks}" }
   "-t {tables}{from} --up-to {@lesson.up_to}{facts} -s {@width}x{@height} -l {@level.name}{blank} --seed {@seed}"
 }

@@ -43,7 +43,7 @@ pub type Puzzle {
   claim every clue: Clue {
     @handout.clues.has(clue) == (@plan.clues.has(clue) and not @handout.blanks.has(clue.square))
   }
-  // Every table is a fact from a chosen times table, between its start and its end.
+  // Every table comes from a chosen times table, between its start and its end.
   claim every rect in @key {
     is_in_lesson(@lesson, rect.right - rect.left, rect.bottom - rect.top)
   }

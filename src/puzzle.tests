@@ -1,4 +1,4 @@
-import ./lesson { FactorPair }
+import ./lesson { Fact }
 import ./pictures { plan_of, tables_of }
 
 fn lesson_of(times_tables: List<Int>) -> Lesson { Lesson { times_tables, up_to: 12 } }
@@ -45,9 +45,9 @@ test "refuses a table from before the start of its times table" {
 }
 
 test "refuses a key that lacks a fact, even if a table has its area" {
-  has_them = Lesson { ..lesson_of([1, 2, 3]), facts: [FactorPair(1, 3), FactorPair(2, 2)] }
+  has_them = Lesson { ..lesson_of([1, 2, 3]), facts: [Fact(1, 3), Fact(2, 2)] }
   expect Puzzle.checked(pinwheel_plan(), pinwheel_key(), has_them) is not none
-  lacks_one = Lesson { ..has_them, facts: [FactorPair(1, 3), FactorPair(1, 4)] }
+  lacks_one = Lesson { ..has_them, facts: [Fact(1, 3), Fact(1, 4)] }
   expect Puzzle.checked(pinwheel_plan(), pinwheel_key(), lacks_one) is none
 }
 

@@ -1,4 +1,4 @@
-import ./lesson { FactorPair }
+import ./lesson { Fact }
 import ./room { Room }
 
 fn uncovered(drawn: Sketch, tables: [Rect]) -> Int {
@@ -53,7 +53,7 @@ test "gives up where no table or no pinwheel fits, and counts no work" {
 test "counts its work, whether or not it finds a place for the facts" {
   var rng = random.new(1)
   length = each(3, 12)  // The room is too small for the second.
-  lesson = Lesson { times_tables: [2, 3], up_to: 12, facts: [FactorPair(2, length)] }
+  lesson = Lesson { times_tables: [2, 3], up_to: 12, facts: [Fact(2, length)] }
   tiling = tile(sketch.draw(10, 10, 2, edit rng), lesson, edit rng)
   expect tiling.work > 0 and (tiling.tables is none) == (length == 12)
 }

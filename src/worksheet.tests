@@ -1,5 +1,5 @@
 import ./geometry { Square }
-import ./lesson { FactorPair, Lesson }
+import ./lesson { Fact, Lesson }
 import ./pictures { plan_of }
 import ./plan { Clue }
 import ./read_back
@@ -29,7 +29,7 @@ test "the order of the clues leaves no trace" {
 
 test "the facts and the start of the times tables leave no trace" {
   plain = order_for([2, 3])
-  lesson = Lesson { ..plain.lesson, from: 2, facts: [FactorPair(2, 2), FactorPair(2, 3)] }
+  lesson = Lesson { ..plain.lesson, from: 2, facts: [Fact(2, 2), Fact(2, 3)] }
   expect draw(Order { ..plain, lesson }, small_plan()) == draw(plain, small_plan())
 }
 
