@@ -8,7 +8,7 @@ import ./geometry { Rect, Square }
 import ./plan { Plan }
 import ./puzzle { Puzzle }
 import ./room { Room }
-import ./solver
+import ./solver { Elimination }
 
 // Swaps and the solver's steps stand in for time, so that a seed picks the same blanks on any
 // machine.
@@ -21,8 +21,8 @@ type OutOfSteps {}
 // to be mended, so that the search doesn't keep going back to it.
 data Clash { numbers: List<Int>, weight: Int = 1 }
 
-// `tables` has the table for each of the plan's clues.
-data Hall { plan: Plan, tables: List<Rect>, solver_steps: Int = 0 }
+// The search's state. `tables` has the table for each of the plan's clues.
+data Search { plan: Plan, tables: List<Rect>, solver_steps: Int = 0 }
 
 // Returns `count` of the numbers' squares, or none if it finds no such choice.
 pub fn choose(made: Puzzle, count: Int, edit rng: Rng) -> List<Square>? {
@@ -32,25 +32,25 @@ pub fn choose(made: Puzzle, count: Int, edit rng: Rng) -> List<Square>? {
     clue => made.key.first_where(rect => rect.covers(clue.square))
       else panic("a number is on a table")
   )
-  var hall = Hall { plan: made.plan, tables }
+  var search = Search { plan: made.plan, tables }
 
   var is_blank = List.filled_by(clues.size, number => number < count)
   rng.shuffle(edit is_blank)
   var clashes = List<Clash>()
   loop {
-    found = hall.find_clashes(is_blank) catch OutOfSteps(_) { return none }
+    found = search.find_clashes(is_blank) catch OutOfSteps(_) { return none }
     if found.is_empty() { break }
     clashes.append(found)
     if not avoid(edit clashes, edit is_blank, edit rng) { return none }
   }
 
-  hall.numbers().filter(number => is_blank[number]).map(number => clues[number].square)
+  search.numbers().filter(number => is_blank[number]).map(number => clues[number].square)
 }
 
-fn Hall.numbers(self) -> List<Int> { List.filled_by(@tables.size, number => number) }
+fn Search.numbers(self) -> List<Int> { List.filled_by(@tables.size, number => number) }
 
 // Returns some of the clashes among the blanks, or an empty list if the solver can finish.
-fn Hall.find_clashes(edit self, is_blank: [Bool]) -> List<Clash> {
+fn Search.find_clashes(edit self, is_blank: [Bool]) -> List<Clash> {
   // Most clashes are between neighbors, and a small part of the hall is much quicker to solve.
   blanks = @numbers().filter(number => is_blank[number])
   for margin in [1, 5] {
@@ -62,12 +62,12 @@ fn Hall.find_clashes(edit self, is_blank: [Bool]) -> List<Clash> {
 }
 
 // A number, with those whose tables come within `margin` squares of its table.
-fn Hall.around(self, number: Int, margin: Int) -> List<Int> {
+fn Search.around(self, number: Int, margin: Int) -> List<Int> {
   @numbers().filter(other => @tables[other].overlaps(@tables[number].grown(margin)))
 }
 
 // Returns clashes that have no number in common, and at least one unless each part can be solved.
-fn Hall.clashes_in(edit self, parts: [List<Int>], take is_blank: List<Bool>) -> List<Clash> {
+fn Search.clashes_in(edit self, parts: [List<Int>], take is_blank: List<Bool>) -> List<Clash> {
   var found = List<Clash>()
   for part in parts {
     var doubtful = @doubtful(part, is_blank)
@@ -83,7 +83,7 @@ fn Hall.clashes_in(edit self, parts: [List<Int>], take is_blank: List<Bool>) -> 
 }
 
 // Shows each blank in turn, and leaves it showing if there's still a doubt. The rest are a clash.
-fn Hall.narrow(edit self, take doubtful: List<Int>, take is_blank: List<Bool>) -> Clash {
+fn Search.narrow(edit self, take doubtful: List<Int>, take is_blank: List<Bool>) -> Clash {
   for number in copy doubtful {
     if not is_blank[number] or not doubtful.has(number) { continue }
     is_blank[number] = false
@@ -95,13 +95,14 @@ fn Hall.narrow(edit self, take doubtful: List<Int>, take is_blank: List<Bool>) -
 }
 
 // The numbers of `part` that the solver is left unsure of, even if it's given all the other tables.
-fn Hall.doubtful(edit self, part: [Int], is_blank: [Bool]) -> List<Int> {
+fn Search.doubtful(edit self, part: [Int], is_blank: [Bool]) -> List<Int> {
   if @solver_steps > max_solver_steps { fail OutOfSteps {} }
   bounds = @plan.room.bounds()
   room = Room(bounds.right, bounds.bottom, part.map(number => @tables[number]))
   blanks = part.filter(number => is_blank[number]).map(number => @plan.clues[number].square)
   plan = Plan { room, clues: part.map(number => @plan.clues[number]) }.hiding(blanks)
-  survivors = solver.eliminate(plan, edit @solver_steps)
+  Elimination { survivors, steps } = solver.eliminate(plan)
+  @solver_steps += steps
   part.filter(number => survivors.count(rect => rect.covers(@plan.clues[number].square)) > 1)
 }
 

@@ -5,7 +5,7 @@ pub data Square { x: Int, y: Int }
 // The squares from `left` up to but not including `right`, and likewise from `top` to `bottom`.
 pub data Rect { left: Int, top: Int, right: Int, bottom: Int }
 
-pub type Side = north | east | south | west
+pub type Direction = north | east | south | west
 
 pub fn Rect.new(left: Int, top: Int, width: Int, height: Int) -> Rect {
   Rect { left, top, right: left + width, bottom: top + height }
@@ -74,7 +74,7 @@ pub fn Rect.grown(self, margin: Int) -> Rect {
 }
 
 // The row or column of squares that lies just outside one side.
-pub fn Rect.beside(self, side: Side) -> Rect {
+pub fn Rect.beside(self, side: Direction) -> Rect {
   match side {
     :north => Rect { ..self, top: @top - 1, bottom: @top }
     :east => Rect { ..self, left: @right, right: @right + 1 }

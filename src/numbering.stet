@@ -89,7 +89,7 @@ fn remove_ambiguity(edit plan: Plan, tables: [Rect], level: Level, edit rng: Rng
 
 // The index of each clue that the solver leaves with more than one position.
 fn doubtful_clues(plan: Plan) -> List<Int> {
-  survivors = solver.surviving_positions(plan)
+  survivors = solver.eliminate(plan).survivors
   var doubtful = List<Int>()
   for index, clue in plan.clues {
     if survivors.count(rect => rect.covers(clue.square)) > 1 { doubtful.push(index) }

@@ -1,5 +1,5 @@
 // Four tables that chase each other around a hub, so that no straight cut separates them.
-import ./geometry { Rect, Side, Square }
+import ./geometry { Rect, Direction, Square }
 import ./room { Room, is_pillar }
 
 pub type Turn = clockwise | counterclockwise
@@ -47,7 +47,7 @@ spec fn interlocks(pinwheel: Pinwheel) -> Bool {
 }
 
 // Where a blade of this size lies: against one side of the hub, and starting level with a corner.
-pub fn blade_at(hub: Rect, turn: Turn, side: Side, width: Int, height: Int) -> Rect {
+pub fn blade_at(hub: Rect, turn: Turn, side: Direction, width: Int, height: Int) -> Rect {
   is_clockwise = turn == :clockwise
   (left, top) = match side {
     :north => (if is_clockwise { hub.left } else { hub.right - width }, hub.top - height)
@@ -60,7 +60,7 @@ pub fn blade_at(hub: Rect, turn: Turn, side: Side, width: Int, height: Int) -> R
 }
 
 // A blade has to run past the far corner, where it blocks the next one.
-pub fn runs_past(blade: Rect, hub: Rect, side: Side) -> Bool {
+pub fn runs_past(blade: Rect, hub: Rect, side: Direction) -> Bool {
   match side {
     :north | :south => blade.width() > hub.width()
     :east | :west => blade.height() > hub.height()
@@ -71,7 +71,7 @@ pub fn around(hub: Rect, turn: Turn, table_at: fn(Square) -> Rect?) -> Pinwheel?
   claim if result is some(pinwheel) { pinwheel.hub == hub and interlocks(pinwheel) }
 
   var blades = [hub; 4]
-  for side in Side.all {
+  for side in Direction.all {
     touching = blade_at(hub, turn, side, 1, 1)
     blade = try table_at(Square { x: touching.left, y: touching.top })
     is_level = blade == blade_at(hub, turn, side, blade.width(), blade.height())

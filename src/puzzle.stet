@@ -104,7 +104,7 @@ fn is_only_answer(plan: Plan, key: [Rect]) -> Bool {
   }
 
   if not plan.is_divided_by(key) { return false }
-  if not solver.surviving_positions(plan).all(position => key.has(position)) { return false }
+  if not solver.eliminate(plan).survivors.all(position => key.has(position)) { return false }
 
   prove every answer: List<Rect> {
     if is_division(plan, answer) {

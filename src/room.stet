@@ -1,5 +1,5 @@
 // A floor plan, and the pillars and alcoves that can be seen in it.
-import ./geometry { Grid, Rect, Side, Square, hull_of, regions }
+import ./geometry { Grid, Rect, Direction, Square, hull_of, regions }
 
 const max_pillar_side = 2
 
@@ -152,7 +152,7 @@ pub fn Room.alcoves(self) -> List<Rect> {
   extent = @extent()
   var found = List<Rect>()
   for corner in @floor_squares() {
-    for opening in Side.all {
+    for opening in Direction.all {
       recess = @measure_recess(corner, opening)
       if @has_alcove_at(recess, opening, extent) { found.push(recess) }
     }
@@ -162,7 +162,7 @@ pub fn Room.alcoves(self) -> List<Rect> {
 }
 
 // Where an alcove with this top left square would end: at a wall, or where the wall beside it does.
-fn Room.measure_recess(self, corner: Square, opening: Side) -> Rect {
+fn Room.measure_recess(self, corner: Square, opening: Direction) -> Rect {
   Square { x, y } = corner
   var right = x, bottom = y
   while @is_floor(Square { x: right, y })
@@ -178,7 +178,7 @@ fn Room.measure_recess(self, corner: Square, opening: Side) -> Rect {
   Rect { left: x, top: y, right, bottom }
 }
 
-fn Room.has_alcove_at(self, recess: Rect, opening: Side, extent: Rect) -> Bool {
+fn Room.has_alcove_at(self, recess: Rect, opening: Direction, extent: Rect) -> Bool {
   proved require spans_across(self, extent.right - extent.left)
   proved require spans_down(self, extent.bottom - extent.top)
   claim if result { is_alcove(self, recess) }
@@ -198,7 +198,7 @@ fn Room.has_alcove_at(self, recess: Rect, opening: Side, extent: Rect) -> Bool {
   recess.width() > 0
     and recess.height() > 0
     and is_narrow
-    and Side.all.all(side => side == opening or @is_all_solid(recess.beside(side)))
+    and Direction.all.all(side => side == opening or @is_all_solid(recess.beside(side)))
     and @is_all_floor(recess)
     and @is_all_floor(widened)
 }

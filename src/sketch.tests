@@ -1,11 +1,11 @@
+import ./order { SideLength }
 import ./room { Room }
 
-type Side = Int where 6 <= it <= 40
 type Grain = Int where 1 <= it <= 40
 
 test "every sketch is a hall with the pillars and alcoves that were drawn" (
-  width: Side,
-  height: Side,
+  width: SideLength,
+  height: SideLength,
   grain: Grain,
   seed: Int,
 ) {

@@ -18,26 +18,21 @@ spec fn keeps_every_answer(plan: Plan, positions: [Rect]) -> Bool {
   }
 }
 
-// Returns the positions that can't be struck out. If that's one for each number, it's solved.
-pub fn surviving_positions(plan: Plan) -> List<Rect> {
+// The `survivors` are the positions that can't be struck out. If that's one for each number, the
+// plan is solved. `steps` is the work that it took.
+pub data Elimination { survivors: List<Rect>, steps: Int }
+
+pub fn eliminate(plan: Plan) -> Elimination {
   // No table of any answer is ever struck out.
   claim every answer: List<Rect> {
     if is_division(plan, answer) {
-      every rect in answer { result.has(rect) }
+      every rect in answer { result.survivors.has(rect) }
     }
   }
 
-  var steps = 0
-  eliminate(plan, edit steps)
-}
-
-// The same, and adds the work that it took to `steps`.
-pub fn eliminate(plan: Plan, edit steps: Int) -> List<Rect> {
-  claim keeps_every_answer(plan, result)
-
   squares = plan.room.floor_squares()
   var positions = plan.positions()
-  steps += steps_to_list * positions.size
+  var steps = steps_to_list * positions.size
   loop {
     invariant keeps_every_answer(plan, positions)
 
@@ -47,7 +42,7 @@ pub fn eliminate(plan: Plan, edit steps: Int) -> List<Rect> {
       strike_out(plan, square, edit positions)
     }
 
-    if positions.size == count_before { return positions }
+    if positions.size == count_before { return Elimination { survivors: positions, steps } }
   }
 }
 

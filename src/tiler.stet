@@ -4,7 +4,7 @@
 // A lesson such as the 7 times table alone can rarely fill a given outline, so the tiler may leave
 // gaps, and the room is then built around the tables.
 import random { Rng }
-import ./geometry { Rect, Side, Square }
+import ./geometry { Rect, Direction, Square }
 import ./layout { Layout }
 import ./lesson { Lesson }
 import ./pinwheel { Pinwheel, Turn }
@@ -96,7 +96,7 @@ fn Tiler.start_pinwheel(edit self, sketch: Sketch, edit rng: Rng) -> Pinwheel? {
   }
 
   turn = try rng.choice(Turn.all)
-  for side in Side.all {
+  for side in Direction.all {
     fitting = @shapes.filter(shape => {
       blade = pinwheel.blade_at(hub, turn, side, shape.width, shape.height)
       pinwheel.runs_past(blade, hub, side) and @is_free(blade)
