@@ -7,6 +7,7 @@ import ./grade
 import ./label
 import ./order { Order }
 import ./page
+import ./panel { Row }
 import ./pinwheel { Pinwheel }
 import ./puzzle { Puzzle }
 
@@ -91,42 +92,32 @@ fn lettering(fitted: label.Label) -> Html {
 }
 
 fn teachers_notes(order: Order, made: Puzzle) -> Html {
-  again = "To make it again: {order.command()}"
+  var rows: List<Row> = [
+    Row { text: "This hall has {made.census()}.", style: :bold },
+    Row { text: "It's {grade.of(made.plan).describe()}." },
+    Row {
+      text: "Red and orange tables interlock in a pinwheel, around a pillar or a yellow table.",
+    },
+  ]
 
-  // The lines close up to make space for the facts and the blanks.
-  facts = order.lesson.facts_line()
-  has_blanks = not made.handout.blanks.is_empty()
-  rows: List<Int> = match (facts is not none, has_blanks) {
-    (false, false) => [610, 666, 722, 778]
-    (true, true) => [591, 633, 675, 717, 759, 797]
-    else => [600, 647, 694, 741, 788]
+  if order.lesson.facts_line() is some(facts) {
+    rows.push(Row {
+      text: "{facts}",
+      style: :bold,
+      aside: :note("These have a ring and a heavy border."),
+    })
   }
 
+  if not made.handout.blanks.is_empty() {
+    rows.push(Row {
+      text: "An underlined number is left blank on the worksheet, where it shows as “?”.",
+    })
+  }
+
+  again = "To make it again: {order.command()}"
+  rows.push(Row { text: "{again}", style: :sized(min(28, 3300 / again.size)) })
   """
     <text x="1050" y="500" font-size="60" font-weight="bold" letter-spacing="6" text-anchor="middle">ANSWER KEY</text>
-    <g font-size="38">
-    <rect x="150" y="545" width="1800" height="270" rx="24" fill="#fdf7ea" stroke="#e3d3ae" stroke-width="3"/>
-    <text x="195" y="{rows[0]}" font-weight="bold">This hall has {made.census()}.</text>
-    <text x="195" y="{rows[1]}">It's {grade.of(made.plan).describe()}.</text>
-    <text x="195" y="{rows[2]}">Red and orange tables interlock in a pinwheel, around a pillar or a yellow table.</text>
-    {facts_note(facts, rows[3])}{blanks_note(has_blanks, rows[rows.size - 2])}<text x="195" y="{rows[rows.size - 1]}" font-size="{min(28, 3300 / again.size)}">{again}</text>
-    </g>
-    """
-}
-
-fn facts_note(facts: Text?, y: Int) -> Html {
-  line = facts else return ""
-  """
-    <text x="195" y="{y}" font-weight="bold">{line}</text>
-    <text x="1905" y="{y}" font-size="32" text-anchor="end">These have a ring and a heavy border.</text>
-
-    """
-}
-
-fn blanks_note(has_blanks: Bool, y: Int) -> Html {
-  if not has_blanks { return "" }
-  """
-    <text x="195" y="{y}">An underlined number is left blank on the worksheet, where it shows as “?”.</text>
-
+    {panel.draw(rows)}
     """
 }

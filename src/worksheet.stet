@@ -2,9 +2,9 @@
 // number.
 import markup
 import ./floor_art { ink }
-import ./geometry { Rect }
 import ./order { Order }
 import ./page
+import ./panel { Row }
 import ./plan { Plan }
 
 pub fn draw(order: Order, plan: Plan) -> Text {
@@ -17,28 +17,25 @@ pub fn draw(order: Order, plan: Plan) -> Text {
 }
 
 fn instructions(has_blanks: Bool) -> Html {
-  // The lines close up to make space for the one about blanks.
-  rows = if has_blanks { [600, 647, 741, 788] } else { [610, 666, 722, 778] }
+  var rows: List<Row> = [
+    Row { text: "Divide the whole floor into rectangular tables.", style: :bold },
+    Row { text: "Each table holds one number: how many squares it covers." },
+  ]
+
+  if has_blanks {
+    rows.push(Row { text: "A “?” stands for its table's number, which you work out." })
+  }
+
+  rows.push(Row { text: "Tables can't overlap, or cover a pillar.", aside: :pillar_at(850) })
+  rows.push(Row { text: "There is only one answer, and you never have to guess." })
+  "{panel.draw(rows, above: name_and_date())}\n{example()}"
+}
+
+fn name_and_date() -> Html {
   """
-    <g font-size="38">
     <text x="150" y="495">Name</text>
     <text x="1360" y="495">Date</text>
     <path d="M270 500H1300M1460 500H1950" stroke="{ink}" stroke-width="2"/>
-    <rect x="150" y="545" width="1800" height="270" rx="24" fill="#fdf7ea" stroke="#e3d3ae" stroke-width="3"/>
-    <text x="195" y="{rows[0]}" font-weight="bold">Divide the whole floor into rectangular tables.</text>
-    <text x="195" y="{rows[1]}">Each table holds one number: how many squares it covers.</text>
-    {blanks_note(has_blanks)}<text x="195" y="{rows[2]}">Tables can't overlap, or cover a pillar.</text>
-    <g transform="translate(850 {rows[2] - 33}) scale(0.42)">{floor_art.pillar(Rect(0, 0, 1, 1))}</g>
-    <text x="195" y="{rows[3]}">There is only one answer, and you never have to guess.</text>
-    </g>
-    {example()}
-    """
-}
-
-fn blanks_note(has_blanks: Bool) -> Html {
-  if not has_blanks { return "" }
-  """
-    <text x="195" y="694">A “?” stands for its table's number, which you work out.</text>
 
     """
 }

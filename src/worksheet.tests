@@ -1,4 +1,4 @@
-import ./geometry { Square }
+import ./geometry { Rect, Square }
 import ./lesson { Fact, Lesson }
 import ./pictures { plan_of }
 import ./plan { Clue }
