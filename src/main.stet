@@ -8,7 +8,7 @@ import ./maker
 import ./options { Options }
 import ./order { GaveUp, Order, max_side }
 import ./puzzle { Puzzle }
-import ./replacing { Interrupted, Sheet }
+import ./saving { Sheet }
 import ./worksheet
 
 const random_seeds = 1_000_000  // short enough to copy from a printed sheet
@@ -88,38 +88,13 @@ fn key_name(order: Order) -> Text { "hall-{order.seed}-key.svg" }
 fn worksheet_name(order: Order) -> Text { "hall-{order.seed}-worksheet.svg" }
 
 fn save_sheets(folder: Path, order: Order, made: Puzzle, may_replace: Bool) {
-  answers = Sheet { path: "{folder}/{key_name(order)}", svg: key.draw(order, made) }
-  handout = Sheet {
+  key_file = Sheet { path: "{folder}/{key_name(order)}", svg: key.draw(order, made) }
+  worksheet_file = Sheet {
     path: "{folder}/{worksheet_name(order)}",
     svg: worksheet.draw(order, made.handout),
   }
 
-  io.make_folders(folder)
-
-  // Another puzzle may have the same hall number, so runs take turns, and the worksheet comes last.
-  _lock = io.lock("{folder}/")
-  if may_replace {
-    replacing.replace_both(folder, answers, handout)
-  } else {
-    // Both names are checked before either sheet is saved.
-    (has_answers, has_handout) = (is_saved(answers), is_saved(handout))
-    if not has_answers { io.save_new(answers.path, answers.svg) }
-    if not has_handout { io.save_new(handout.path, handout.svg) }
-  }
-}
-
-// Returns false if the sheet's name is free, and fails with `exists` if anything else has it.
-fn is_saved(sheet: Sheet) -> Bool {
-  if not io.exists(sheet.path) { return false }
-  is_same = io.stat(sheet.path) is some(found)
-    and found.kind is :file
-    and found.size == sheet.svg.size
-    and io.read(sheet.path) == sheet.svg.bytes
-  if not is_same { fail io.error(sheet.path, :exists) }
-
-  // The run that saved it may have been killed before the name would survive a power cut.
-  io.sync_parent(sheet.path)
-  true
+  saving.save_both(folder, key_file, worksheet_file, may_replace)
 }
 
 fn main() -> u8 {
@@ -132,15 +107,15 @@ fn main() -> u8 {
   folder: Path = if chosen.out is some(named) { named.path() } else { "." }
   save_sheets(folder, order, made, chosen.replace) catch e {
     return match e {
-      Interrupted(late) => {
-        losses = late.lost.map(path => " The old \"{path}\" is gone.").join("")
-        io.report(3, "banquet: {late.cause}.{system.unquoted_line(losses)}")
+      :interrupted(cause, lost) => {
+        losses = lost.map(path => " The old \"{path}\" is gone.").join("")
+        io.report(3, "banquet: {cause}.{system.unquoted_line(losses)}")
       }
-      io.Error(refusal) if refusal.reason is :exists and not chosen.replace => io.report(
+      :in_the_way(refusal) => io.report(
         3,
         "banquet: {refusal.path} is already there, and differs from this run's sheet. Use --replace to replace it, or try another --out or another --seed.",
       )
-      io.Error(cause) => io.report(3, "banquet: {cause}")
+      :not_saved(cause) => io.report(3, "banquet: {cause}")
     }
   }
 
