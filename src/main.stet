@@ -1,12 +1,11 @@
 // banquet: makes a rectangle-dividing puzzle for teaching factors.
 import cli
 import io
-import system
-import ./grade
 import ./key
 import ./maker
+import ./messages
 import ./options { Options }
-import ./order { GaveUp, Order, max_side }
+import ./order { Order }
 import ./puzzle { Puzzle }
 import ./saving { Sheet }
 import ./worksheet
@@ -63,34 +62,10 @@ claim never uses files except [
   io.sync_parent,
 ]
 
-fn advice(order: Order, reason: GaveUp) -> Text {
-  size = "{order.width}x{order.height}"
-  wanted = if order.lesson.facts.is_empty() {
-    "these times tables"
-  } else {
-    "these times tables and facts"
-  }
-
-  var easier = ""
-  if order.lesson.from > 1 { easier.add(" or a lower --from") }
-  if not order.lesson.facts.is_empty() { easier.add(" or other --facts") }
-  match reason {
-    :facts_too_large if min(order.width, order.height) == max_side => "these facts don't fit in a {size} hall, and there's no larger --size. Try fewer or smaller --facts."
-    :facts_too_large =>
-      "these facts don't fit in a {size} hall. Try a larger --size, or fewer or smaller --facts."
-    :cannot_tile => "found no {size} hall with a pillar, an alcove and a pinwheel for {wanted}. Try another --size{easier}, or add a smaller times table."
-    :cannot_reach_level => "found no {order.level.name} puzzle for {wanted} in a {size} hall. Try another --level or --size{easier}."
-    :too_many_blanks => "found no way to leave {order.blanks.with_noun("number", "numbers")} of hall {order.seed} blank and keep one answer that needs no guessing. Try a smaller --blank."
-  }
-}
-
-fn key_name(order: Order) -> Text { "hall-{order.seed}-key.svg" }
-fn worksheet_name(order: Order) -> Text { "hall-{order.seed}-worksheet.svg" }
-
 fn save_sheets(folder: Path, order: Order, made: Puzzle, may_replace: Bool) {
-  key_file = Sheet { path: "{folder}/{key_name(order)}", svg: key.draw(order, made) }
+  key_file = Sheet { path: "{folder}/{order.key_name()}", svg: key.draw(order, made) }
   worksheet_file = Sheet {
-    path: "{folder}/{worksheet_name(order)}",
+    path: "{folder}/{order.worksheet_name()}",
     svg: worksheet.draw(order, made.handout),
   }
 
@@ -100,36 +75,13 @@ fn save_sheets(folder: Path, order: Order, made: Puzzle, may_replace: Bool) {
 fn main() -> u8 {
   chosen = cli.read<Options>("banquet") catch e { return cli.report(e) }
   order = chosen.order(chosen.seed else Random.below(random_seeds)) catch e { return cli.report(e) }
-  made = maker.make(order) catch reason {
-    return io.report(1, "banquet: {system.unquoted_line(advice(order, reason))}")
-  }
+  made = maker.make(order) catch reason { return io.report(1, messages.gave_up(order, reason)) }
 
   folder: Path = if chosen.out is some(named) { named.path() } else { "." }
-  save_sheets(folder, order, made, chosen.replace) catch e {
-    return match e {
-      :interrupted(cause, lost) => {
-        losses = lost.map(path => " The old \"{path}\" is gone.").join("")
-        io.report(3, "banquet: {cause}.{system.unquoted_line(losses)}")
-      }
-      :in_the_way(refusal) => io.report(
-        3,
-        "banquet: {refusal.path} is already there, and differs from this run's sheet. Use --replace to replace it, or try another --out or another --seed.",
-      )
-      :not_saved(cause) => io.report(3, "banquet: {cause}")
-    }
+  save_sheets(folder, order, made, chosen.replace) catch failure {
+    return io.report(3, messages.not_saved(failure))
   }
 
-  Console.print("Hall {order.seed}: {made.census()}")
-  Console.print("Level: {grade.of(made.plan).describe()}")
-  if order.lesson.facts_line() is some(line) { Console.print(line) }
-  if order.blanks > 0 { Console.print("Blanks: {order.blanks}") }
-  missing = order.lesson.missing_from(made.key)
-  if not missing.is_empty() {
-    noun = if missing.size == 1 { "table" } else { "tables" }
-    Console.print("Missing times {noun}: {missing.map(number => "{number}").join(", ")}")
-  }
-
-  Console.print("Saved {key_name(order)}")
-  Console.print("Saved {worksheet_name(order)}")
+  for line in messages.summary(order, made) { Console.print(line) }
   0
 }

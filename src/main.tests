@@ -1,6 +1,7 @@
 // These tests run the real main on a simulated machine.
 import file_details
 import sim
+import system
 import tasks
 import server/scenarios {
   CommandResult, check_concurrent, main_host, read_file, run_command, write_file,
@@ -8,6 +9,7 @@ import server/scenarios {
 import ./brute_force
 import ./by_the_book
 import ./geometry { Rect }
+import ./grade
 import ./read_back
 
 fn with_tool(scene: fn()) { scenarios.run(main, autostart: false, scene) }

@@ -31,6 +31,9 @@ pub fn Order.command(self) -> Text {
   "-t {tables}{from} --up-to {@lesson.up_to}{facts} -s {@width}x{@height} -l {@level.name}{blank} --seed {@seed}"
 }
 
+pub fn Order.key_name(self) -> Text { "hall-{@seed}-key.svg" }
+pub fn Order.worksheet_name(self) -> Text { "hall-{@seed}-worksheet.svg" }
+
 // Why an order got no puzzle.
 pub type GaveUp = facts_too_large | cannot_tile | cannot_reach_level | too_many_blanks
 
