@@ -10,7 +10,11 @@ import ./brute_force
 import ./by_the_book
 import ./geometry { Rect }
 import ./grade
-import ./read_back
+import ./read_back { numbers_in }
+import ./saved {
+  both_sheets, expect_in_the_way, expect_labels, expect_no_puzzle, saved_file, saved_key,
+  saved_worksheet, sheet_names, success,
+}
 
 fn with_tool(scene: fn()) { scenarios.run(main, autostart: false, scene) }
 
@@ -33,26 +37,22 @@ test "describes the puzzle that it made" with scenarios {
 
 test "says which times tables are missing, and still saves the puzzle" with scenarios {
   with_tool(() => {
-    one_missing = """
-      Hall 1: 9 tables, 1 pillar, 2 alcoves and 1 pinwheel
-      Level: medium, with 3 factor pairs and 24 positions to eliminate
-      Missing times table: 12
-      Saved hall-1-key.svg
-      Saved hall-1-worksheet.svg
+    one_missing = success(
+      1,
+      "9 tables, 1 pillar, 2 alcoves and 1 pinwheel",
+      "medium, with 3 factor pairs and 24 positions",
+      ["Missing times table: 12"],
+    )
+    expect run_command("-t 2,12 -s 8x8 --seed 1") == one_missing
+    expect saved_worksheet(1).contains(">Times tables 2, 12 ·")
 
-      """
-    expect run_command("-t 2,12 -s 8x8 --seed 1") == CommandResult { stdout: one_missing }
-    expect read_file("hall-1-worksheet.svg") is some(svg) and svg.contains(">Times tables 2, 12 ·")
-
-    three_missing = """
-      Hall 28: 9 tables, 1 pillar, 1 alcove and 1 pinwheel
-      Level: medium, with 3 factor pairs and 25 positions to eliminate
-      Missing times tables: 7, 8, 9
-      Saved hall-28-key.svg
-      Saved hall-28-worksheet.svg
-
-      """
-    expect run_command("-t 2-9 -s 8x8 --seed 28") == CommandResult { stdout: three_missing }
+    three_missing = success(
+      28,
+      "9 tables, 1 pillar, 1 alcove and 1 pinwheel",
+      "medium, with 3 factor pairs and 25 positions",
+      ["Missing times tables: 7, 8, 9"],
+    )
+    expect run_command("-t 2-9 -s 8x8 --seed 28") == three_missing
   })
 }
 
@@ -73,36 +73,31 @@ test "the summary lists the facts in order, straight after the level" with scena
 test "counts a pinwheel that's made of its neighbors' red and orange tables" with scenarios {
   set_time_limit(120s)
   with_tool(() => {
-    stdout = """
-      Hall 148: 14 tables, 3 pillars, 2 alcoves and 3 pinwheels
-      Level: easy, with 14 factor pairs and 85 positions to eliminate
-      Facts: 6 × 6
-      Saved hall-148-key.svg
-      Saved hall-148-worksheet.svg
-
-      """
-    expect run_command("--facts 6x6 -l easy --seed 148") == CommandResult { stdout }
-    expect read_file("hall-148-key.svg") is some(svg) and svg.contains(" and 3 pinwheels.")
+    summary = success(
+      148,
+      "14 tables, 3 pillars, 2 alcoves and 3 pinwheels",
+      "easy, with 14 factor pairs and 85 positions",
+      ["Facts: 6 × 6"],
+    )
+    expect run_command("--facts 6x6 -l easy --seed 148") == summary
+    expect saved_key(148).contains(" and 3 pinwheels.")
   })
 }
 
 test "a narrow room that's only found lying down is saved standing up" with scenarios {
   set_time_limit(120s)
   with_tool(() => {
-    stdout = """
-      Hall 2: 11 tables, 3 pillars, 1 alcove and 1 pinwheel
-      Level: medium, with 3 factor pairs and 42 positions to eliminate
-      Saved hall-2-key.svg
-      Saved hall-2-worksheet.svg
-
-      """
-    expect run_command("-t 5 -s 16x7 --seed 2 -o lying") == CommandResult { stdout }
-    expect run_command("-t 5 -s 7x16 --seed 2") == CommandResult { stdout }
+    summary = success(
+      2,
+      "11 tables, 3 pillars, 1 alcove and 1 pinwheel",
+      "medium, with 3 factor pairs and 42 positions",
+    )
+    expect run_command("-t 5 -s 16x7 --seed 2 -o lying") == summary
+    expect run_command("-t 5 -s 7x16 --seed 2") == summary
 
     // This would be refused if either sheet differed by a byte.
-    answer_key = read_file("hall-2-key.svg") else panic("it was saved")
-    command = answer_key.cut_text("To make it again: ").1 else panic("the key has them")
-    expect command.contains("-s 7x16") and run_command(command.cut('<').0).exit_code == 0
+    again = read_back.options_in(saved_key(2))
+    expect again.contains("-s 7x16") and run_command(again).exit_code == 0
   })
 }
 
@@ -120,35 +115,27 @@ test "a wrong option exits with 2" with scenarios {
 test "repeated times tables give the sheets that one list of them does" with scenarios {
   repeated = each("-t 2 -t 7", "-t 7 -t 2", "-t 7 --tables 2,7 -t 2")
   with_tool(() => {
-    stdout = """
-      Hall 2: 20 tables, 2 pillars, 5 alcoves and 1 pinwheel
-      Level: medium, with 6 factor pairs and 66 positions to eliminate
-      Saved hall-2-key.svg
-      Saved hall-2-worksheet.svg
-
-      """
-    expect run_command("{repeated} --seed 2") == CommandResult { stdout }
-    expect run_command("-t 2,7 --seed 2 -o listed") == CommandResult { stdout }
-    for name in ["hall-2-key.svg", "hall-2-worksheet.svg"] {
-      expect read_file(name) == read_file("listed/{name}")
-    }
+    summary = success(
+      2,
+      "20 tables, 2 pillars, 5 alcoves and 1 pinwheel",
+      "medium, with 6 factor pairs and 66 positions",
+    )
+    expect run_command("{repeated} --seed 2") == summary
+    expect run_command("-t 2,7 --seed 2 -o listed") == summary
+    expect both_sheets(2) == both_sheets(2, "listed")
   })
 }
 
 test "a puzzle that can't be made exits with 1, and says what to try" with scenarios {
   with_tool(() => {
-    refusal = run_command("--tables 12 --size 10x10")
-    expect refusal.exit_code == 1 and refusal.stdout == ""
-    expect refusal.stderr.contains("Try another --size")
+    expect_no_puzzle(run_command("--tables 12 --size 10x10"), "Try another --size")
   })
 }
 
 test "a --from that no room can hold exits with 1, and says to lower it" with scenarios {
   from = each(41, Int.max_value())
   with_tool(() => {
-    refusal = run_command("--from {from} --up-to {from}")
-    expect refusal.exit_code == 1 and refusal.stdout == ""
-    expect refusal.stderr.contains("a lower --from")
+    expect_no_puzzle(run_command("--from {from} --up-to {from}"), "a lower --from")
   })
 }
 
@@ -161,16 +148,15 @@ test "facts that get no puzzle exit with 1, save nothing and say what to try" wi
   )
 
   with_tool(() => {
-    refusal = run_command("{options} --seed 1")
-    expect refusal.exit_code == 1 and refusal.stdout == "" and refusal.stderr.contains(wanted)
-    expect read_file("hall-1-key.svg") is none and read_file("hall-1-worksheet.svg") is none
+    expect_no_puzzle(run_command("{options} --seed 1"), wanted)
+    expect both_sheets(1) == [none, none]
   })
 }
 
 test "saves a worksheet that has one answer, in a folder that it makes" with scenarios {
   with_tool(() => {
     expect run_command("--seed 3 --out class/monday").exit_code == 0
-    svg = read_file("class/monday/hall-3-worksheet.svg") else panic("it was saved")
+    svg = saved_worksheet(3, "class/monday")
     expect brute_force.answers(read_back.plan_in(svg)).size == 1
   })
 }
@@ -184,30 +170,18 @@ test "a folder that can't be made exits with 3" with scenarios {
   })
 }
 
-fn sheet(name: Str) -> Text { read_file("hall-4-{name}.svg") else panic("it was saved") }
-
 test "the key is the worksheet's only answer, labeled from the chosen times tables" with scenarios {
   level = each("easy", "medium", "hard")
   with_tool(() => {
     expect run_command("--tables 3,4,7 --up-to 6 --level {level} --seed 4").exit_code == 0
-    handed_out = read_back.plan_in(sheet("worksheet"))
-    answer_key = sheet("key")
-    tables = read_back.elements(answer_key, "table").map(rect => read_back.rect_of(rect))
+    handed_out = read_back.plan_in(saved_worksheet(4))
+    answer_key = saved_key(4)
+    tables = read_back.tables_in(answer_key)
     expect brute_force.answers(handed_out).map(answer => Set.of(answer)) == [Set.of(tables)]
     expect read_back.plan_in(answer_key).room == handed_out.room
     expect Set.of(read_back.plan_in(answer_key).clues) == Set.of(handed_out.clues)
     expect grade.of(handed_out).level().name == level
-
-    labels = read_back.elements(answer_key, "label")
-    expect labels.size == tables.size
-    for rect in tables {
-      label = labels.first_where(text => rect.covers(read_back.square_of(text)))
-        else panic("it's labeled")
-      numbers = numbers_in(read_back.content(label))
-      expect [3, 4, 7].has(numbers[0]) and numbers[1] <= 6
-      expect numbers[..2].sorted() == [rect.width(), rect.height()].sorted()
-      expect numbers[2..].all(product => product == rect.area())
-    }
+    expect_labels(answer_key, [3, 4, 7], from: 1, up_to: 6)
   })
 }
 
@@ -216,29 +190,18 @@ test "with --from, every table is labeled from there on, and the worksheet doesn
   seed = each(1..=3)
   with_tool(() => {
     expect run_command("-t 2-6 --from 3 --up-to 7 --seed {seed}").exit_code == 0
-    answer_key = read_file("hall-{seed}-key.svg") else panic("it was saved")
-    labels = read_back.elements(answer_key, "label")
-    for cloth in read_back.elements(answer_key, "table") {
-      rect = read_back.rect_of(cloth)
-      label = labels.first_where(text => rect.covers(read_back.square_of(text)))
-        else panic("it's labeled")
-      numbers = numbers_in(read_back.content(label))
-      expect 2 <= numbers[0] <= 6 and 3 <= numbers[1] <= 7
-      expect numbers[..2].sorted() == [rect.width(), rect.height()].sorted()
-    }
-
-    expect read_file("hall-{seed}-worksheet.svg") is some(svg) and not svg.contains("from")
+    expect_labels(saved_key(seed), [2, 3, 4, 5, 6], from: 3, up_to: 7)
+    expect not saved_worksheet(seed).contains("from")
   })
 }
 
 test "the key's options make the same puzzle again, and aren't on the worksheet" with scenarios {
   with_tool(() => {
     expect run_command("-t 2-4 --up-to 8 -l hard --seed 4").exit_code == 0
-    first = (sheet("worksheet"), sheet("key"))
-    command = sheet("key").cut_text("To make it again: ").1 else panic("the key has them")
-    expect run_command(command.cut('<').0).exit_code == 0
-    expect (sheet("worksheet"), sheet("key")) == first
-    expect not sheet("worksheet").contains("--seed")
+    first = both_sheets(4)
+    expect run_command(read_back.options_in(saved_key(4))).exit_code == 0
+    expect both_sheets(4) == first
+    expect not saved_worksheet(4).contains("--seed")
   })
 }
 
@@ -246,10 +209,9 @@ test "facts in any order make the same sheets, and so do the key's options" with
   set_time_limit(120s)
   with_tool(() => {
     expect run_command("--facts 4x3,2x6 --from 3 --seed 4").exit_code == 0
-    command = sheet("key").cut_text("To make it again: ").1 else panic("the key has them")
 
     // These would be refused if either sheet differed by a byte.
-    expect run_command(command.cut('<').0).exit_code == 0
+    expect run_command(read_back.options_in(saved_key(4))).exit_code == 0
     expect run_command("-t 2-4,6 --facts 6x2,3x4 --facts 2x6 --from 3 --seed 4").exit_code == 0
   })
 }
@@ -263,8 +225,8 @@ test "the worksheet's only answer has every fact, and the key marks just those t
     // Other shapes have these facts' areas.
     expect run_command("-t 2-4 --facts 6x2,2x2,3x8 -l {level} --seed {seed}").exit_code == 0
     facts = [(2, 2), (2, 6), (3, 8)]
-    handout = read_file("hall-{seed}-worksheet.svg") else panic("it was saved")
-    answer_key = read_file("hall-{seed}-key.svg") else panic("it was saved")
+    handout = saved_worksheet(seed)
+    answer_key = saved_key(seed)
     plan = read_back.plan_in(handout)
     [tables] = brute_force.answers(plan) else panic("there's one answer")
     expect facts.all(fact => tables.any(rect => sides_of(rect) == fact))
@@ -287,38 +249,27 @@ test "an order with facts doesn't replace another puzzle with its number" with s
   set_time_limit(120s)
   with_tool(() => {
     expect run_command("--seed 1").exit_code == 0
-    sheets = ["hall-1-key.svg", "hall-1-worksheet.svg"]
-    before = sheets.map(name => read_file(name))
-    expect_refusal(run_command("--facts 7x8 --seed 1"), sheets)
-    expect sheets.map(name => read_file(name)) == before
+    before = both_sheets(1)
+    expect_in_the_way(run_command("--facts 7x8 --seed 1"), sheet_names(1))
+    expect both_sheets(1) == before
   })
-}
-
-fn summary_of_hall_1(blanks_line: Str) -> CommandResult {
-  stdout = """
-    Hall 1: 19 tables, 4 pillars, 4 alcoves and 2 pinwheels
-    Level: medium, with 13 factor pairs and 47 positions to eliminate
-    {blanks_line}Saved hall-1-key.svg
-    Saved hall-1-worksheet.svg
-
-    """
-  CommandResult { stdout }
 }
 
 test "sheets with blanks replace those without only when told to, and a refusal keeps them"
     with scenarios {
   with_tool(() => {
-    sheets = ["hall-1-key.svg", "hall-1-worksheet.svg"]
-    expect run_command("--blank 3 --blank 0 --seed 1") == summary_of_hall_1("")
-    expect run_command("--seed 1") == summary_of_hall_1("")
-    expect_refusal(run_command("--blank 1 --seed 1"), sheets)
-    expect run_command("--blank 1 --seed 1 --replace") == summary_of_hall_1("Blanks: 1\n")
+    census = "19 tables, 4 pillars, 4 alcoves and 2 pinwheels"
+    level = "medium, with 13 factor pairs and 47 positions"
+    (plain, with_blank) = (success(1, census, level), success(1, census, level, ["Blanks: 1"]))
+    expect run_command("--blank 3 --blank 0 --seed 1") == plain
+    expect run_command("--seed 1") == plain
+    expect_in_the_way(run_command("--blank 1 --seed 1"), sheet_names(1))
+    expect run_command("--blank 1 --seed 1 --replace") == with_blank
 
-    before = sheets.map(name => read_file(name))
-    refusal = run_command("--blank 20 --seed 1 --replace")
-    expect refusal.exit_code == 1 and refusal.stdout == "" and refusal.stderr.contains("--blank")
-    expect sheets.map(name => read_file(name)) == before
-    expect run_command("--blank 1 --seed 1") == summary_of_hall_1("Blanks: 1\n")
+    before = both_sheets(1)
+    expect_no_puzzle(run_command("--blank 20 --seed 1 --replace"), "--blank")
+    expect both_sheets(1) == before
+    expect run_command("--blank 1 --seed 1") == with_blank
   })
 }
 
@@ -326,18 +277,13 @@ test "the summary counts the blanks, between the facts and the missing times tab
     with scenarios {
   set_time_limit(120s)
   with_tool(() => {
-    stdout = """
-      Hall 1: 20 tables, 1 pillar, 4 alcoves and 1 pinwheel
-      Level: easy, with 9 factor pairs and 46 positions to eliminate
-      Facts: 6 × 7, 7 × 8
-      Blanks: 1
-      Missing times table: 9
-      Saved hall-1-key.svg
-      Saved hall-1-worksheet.svg
-
-      """
-    expect run_command("-t 2-9 --facts 7x8,6x7 -l easy --blank 1 --seed 1")
-      == CommandResult { stdout }
+    summary = success(
+      1,
+      "20 tables, 1 pillar, 4 alcoves and 1 pinwheel",
+      "easy, with 9 factor pairs and 46 positions",
+      ["Facts: 6 × 7, 7 × 8", "Blanks: 1", "Missing times table: 9"],
+    )
+    expect run_command("-t 2-9 --facts 7x8,6x7 -l easy --blank 1 --seed 1") == summary
   })
 }
 
@@ -345,10 +291,8 @@ test "more blanks than the hall can have exit with 1, save nothing and say what 
     with scenarios {
   count = each(15, 19, 20, Int.max_value())
   with_tool(() => {
-    refusal = run_command("--blank {count} --seed 1")
-    expect refusal.exit_code == 1 and refusal.stdout == ""
-    expect refusal.stderr.contains("Try a smaller --blank")
-    expect read_file("hall-1-key.svg") is none and read_file("hall-1-worksheet.svg") is none
+    expect_no_puzzle(run_command("--blank {count} --seed 1"), "Try a smaller --blank")
+    expect both_sheets(1) == [none, none]
   })
 }
 
@@ -364,9 +308,9 @@ test "a worksheet with blanks is the same hall, with one answer, and the key und
     expect run.exit_code == 0 and run.stdout.contains("\nBlanks: {count}\n")
     expect run.stdout.replace("Blanks: {count}\n", "") == plain.stdout
 
-    handout = read_back.plan_in(read_file("hall-{seed}-worksheet.svg") else panic("it was saved"))
-    answer_key = read_file("hall-{seed}-key.svg") else panic("it was saved")
-    plain_key = read_file("plain/hall-{seed}-key.svg") else panic("it was saved")
+    handout = read_back.plan_in(saved_worksheet(seed))
+    answer_key = saved_key(seed)
+    plain_key = saved_key(seed, "plain")
     for class in ["floor", "table", "number", "label", "mark", "ring"] {
       expect read_back.elements(answer_key, class) == read_back.elements(plain_key, class)
     }
@@ -379,12 +323,11 @@ test "a worksheet with blanks is the same hall, with one answer, and the key und
     expect Set.of(handout.clues)
       == Set.of(whole.clues.filter(clue => not underlined.has(clue.square)))
 
-    tables = read_back.elements(answer_key, "table").map(cloth => read_back.rect_of(cloth))
+    tables = read_back.tables_in(answer_key)
     expect brute_force.answers(handout).map(answer => Set.of(answer)) == [Set.of(tables)]
 
     // This would be refused if either sheet differed by a byte.
-    command = answer_key.cut_text("To make it again: ").1 else panic("the key has them")
-    expect run_command(command.cut('<').0) == run
+    expect run_command(read_back.options_in(answer_key)) == run
   })
 }
 
@@ -400,8 +343,8 @@ test "the saved sheets keep every rule, by the book" (
   with_tool(() => {
     run = run_command("-t 2-4 --up-to 6 -s {width}x{height} -l {level.name} --seed {seed}")
     expect run.exit_code == 0
-    handout = read_file("hall-{seed}-worksheet.svg") else panic("it was saved")
-    answer_key = read_file("hall-{seed}-key.svg") else panic("it was saved")
+    handout = saved_worksheet(seed)
+    answer_key = saved_key(seed)
     plan = read_back.plan_in(handout)
     [tables] = brute_force.answers(plan) else panic("there's one answer")
     expect tables.all(rect => Rect(0, 0, width, height).contains(rect) and rect.area() > 1)
@@ -447,10 +390,8 @@ test "the summary names just the chosen times tables that the saved key lacks" w
   with_tool(() => {
     run = run_command("-t {chosen} --up-to {up_to} -s 9x9 --seed {seed}")
     expect run.exit_code == 0
-    answer_key = read_file("hall-{seed}-key.svg") else panic("it was saved")
     var lacking = numbers_in(chosen.replace(",", " ")).sorted()
-    for cloth in read_back.elements(answer_key, "table") {
-      rect = read_back.rect_of(cloth)
+    for rect in read_back.tables_in(saved_key(seed)) {
       if rect.height() <= up_to { lacking.retain(number => number != rect.width()) }
       if rect.width() <= up_to { lacking.retain(number => number != rect.height()) }
     }
@@ -467,35 +408,28 @@ test "the summary names just the chosen times tables that the saved key lacks" w
   })
 }
 
-fn numbers_in(text: Str) -> List<Int> { text.words().filter_map(word => word.to_int()) }
-
 test "a second puzzle with the same number is refused, until it's told to replace" with scenarios {
   with_tool(() => {
-    sheets = ["hall-42-key.svg", "hall-42-worksheet.svg"]
-    easy_summary = """
-      Hall 42: 20 tables, 4 pillars, 4 alcoves and 2 pinwheels
-      Level: easy, with 2 factor pairs and 26 positions to eliminate
-      Saved hall-42-key.svg
-      Saved hall-42-worksheet.svg
+    easy_summary = success(
+      42,
+      "20 tables, 4 pillars, 4 alcoves and 2 pinwheels",
+      "easy, with 2 factor pairs and 26 positions",
+    )
+    expect run_command("--seed 42 -l easy") == easy_summary
+    easy = both_sheets(42)
 
-      """
-    expect run_command("--seed 42 -l easy") == CommandResult { stdout: easy_summary }
-    easy = sheets.map(name => read_file(name))
+    expect_in_the_way(run_command("--seed 42 -l hard"), sheet_names(42))
+    expect both_sheets(42) == easy
+    expect run_command("--seed 42 -l easy") == easy_summary
+    expect both_sheets(42) == easy
 
-    expect_refusal(run_command("--seed 42 -l hard"), sheets)
-    expect sheets.map(name => read_file(name)) == easy
-    expect run_command("--seed 42 -l easy") == CommandResult { stdout: easy_summary }
-    expect sheets.map(name => read_file(name)) == easy
-
-    stdout = """
-      Hall 42: 20 tables, 4 pillars, 4 alcoves and 2 pinwheels
-      Level: hard, with 13 factor pairs and 106 positions to eliminate
-      Saved hall-42-key.svg
-      Saved hall-42-worksheet.svg
-
-      """
-    expect run_command("--seed 42 -l hard --replace") == CommandResult { stdout }
-    expect sheets.all(name => read_file(name) is some(svg) and svg.contains("★★★ hard"))
+    summary = success(
+      42,
+      "20 tables, 4 pillars, 4 alcoves and 2 pinwheels",
+      "hard, with 13 factor pairs and 106 positions",
+    )
+    expect run_command("--seed 42 -l hard --replace") == summary
+    expect both_sheets(42).all(sheet => sheet is some(svg) and svg.contains("★★★ hard"))
   })
 }
 
@@ -503,16 +437,10 @@ test "a worksheet that isn't this run's is kept, and gets no key" with scenarios
   with_tool(() => {
     mine = "<svg xmlns=\"http://www.w3.org/2000/svg\"/>\n"
     write_file("monday/hall-1-worksheet.svg", mine)
-    expect_refusal(run_command("--seed 1 -o monday"), ["hall-1-worksheet.svg"])
+    expect_in_the_way(run_command("--seed 1 -o monday"), ["hall-1-worksheet.svg"])
     expect read_file("monday/hall-1-worksheet.svg") == mine
     expect read_file("monday/hall-1-key.svg") is none
   })
-}
-
-fn expect_refusal(run: CommandResult, in_the_way: [Str]) {
-  expect run.exit_code == 3 and run.stdout == ""
-  expect in_the_way.any(name => run.stderr.contains(name))
-  expect ["--replace", "--out", "--seed"].all(option => run.stderr.contains(option))
 }
 
 // Two quick puzzles that have the same hall number.
@@ -521,9 +449,11 @@ const rival_commands: List<Text> = [
   "-t 2,3 -s 6x7 -l easy --seed 4",
 ]
 
+const rival_names: List<Text> = sheet_names(4)
+
 fn expect_any_worksheet_to_have_its_key() {
   worksheet_svg = read_file("hall-4-worksheet.svg") else return
-  (handed_out, solved) = (read_back.plan_in(worksheet_svg), read_back.plan_in(sheet("key")))
+  (handed_out, solved) = (read_back.plan_in(worksheet_svg), read_back.plan_in(saved_key(4)))
   expect handed_out.room == solved.room and Set.of(handed_out.clues) == Set.of(solved.clues)
 }
 
@@ -536,7 +466,11 @@ fn save_both_rivals() {
   expect run_command("{rival_commands[0]} -o rival").exit_code == 0
 }
 
-fn wanted(name: Str) -> Text { read_file("wanted/{name}") else panic("it was saved") }
+fn wanted(name: Str) -> Text { saved_file("wanted/{name}") }
+
+fn has_sheets_from(folder: Str) -> Bool {
+  both_sheets(4) == [saved_key(4, folder), saved_worksheet(4, folder)]
+}
 
 fn plant(name: Str, found: Found) {
   svg = wanted(name)
@@ -547,11 +481,9 @@ fn plant(name: Str, found: Found) {
     :cut_short => write_file(name, svg[..svg.size - 1])
     :added_to => write_file(name, svg + "\n")
     :one_letter_off => write_file(name, svg.replace("Hall 4", "Hall 5"))
-    :rival => write_file(name, read_file("rival/{name}") else panic("it was saved"))
+    :rival => write_file(name, saved_file("rival/{name}"))
   }
 }
-
-const sheet_names: List<Text> = ["hall-4-key.svg", "hall-4-worksheet.svg"]
 
 test "a run saves both sheets, unless one that differs is there and may not go" with scenarios {
   set_time_limit(120s)
@@ -560,32 +492,32 @@ test "a run saves both sheets, unless one that differs is there and may not go" 
   with_tool(() => {
     save_both_rivals()
     var in_the_way = List<Str>()
-    for at, name in sheet_names {
+    for at, name in rival_names {
       plant(name, found[at])
       if found[at] is not :absent | :identical { in_the_way.push(name) }
     }
 
-    before = sheet_names.map(name => read_file(name))
+    before = both_sheets(4)
     run = run_command("{rival_commands[1]} {option}")
     if option == "--replace" or in_the_way.is_empty() {
-      expect run.exit_code == 0 and sheet_names.all(name => read_file(name) == wanted(name))
+      expect run.exit_code == 0 and has_sheets_from("wanted")
     } else {
-      expect_refusal(run, in_the_way)
-      expect sheet_names.map(name => read_file(name)) == before
+      expect_in_the_way(run, in_the_way)
+      expect both_sheets(4) == before
     }
   })
 }
 
 test "whatever fails, a sheet that's there is kept, and isn't joined by a stranger" with scenarios {
   set_time_limit(120s)
-  name = each(sheet_names)
+  name = each(rival_names)
   found = each(Found.absent, Found.identical, Found.rival)
   with_tool(() => {
     save_both_rivals()
     plant(name, found)
-    before = sheet_names.map(either => read_file(either))
+    before = both_sheets(4)
     exit_code = simulate(() => run_command(rival_commands[1]).exit_code)
-    for at, either in sheet_names {
+    for at, either in rival_names {
       is_new = before[at] is none and found != :rival and read_file(either) == wanted(either)
       expect read_file(either) == before[at] or is_new
       if exit_code == 0 { expect read_file(either) == wanted(either) }
@@ -600,13 +532,13 @@ test "after a failed run, a second one leaves both sheets, even if the power fai
     _ = simulate(() => run_command(rival_commands[1]))
     expect run_command(rival_commands[1]).exit_code == 0
     scenarios.power_loss()
-    expect sheet_names.all(name => read_file(name) == wanted(name))
+    expect has_sheets_from("wanted")
   })
 }
 
 test "a file that another program saves during a run is kept" with scenarios {
   set_time_limit(120s)
-  name = each(sheet_names)
+  name = each(rival_names)
   operation = each(1..=60)
   with_tool(() => {
     (run, edited) = sim.pause_at_file_operation(
@@ -618,7 +550,7 @@ test "a file that another program saves during a run is kept" with scenarios {
 
     if operation == 60 { expect edited is none }  // So no operation was left out.
     if edited is not none { expect read_file(name) == "mine" }
-    if run.exit_code != 0 { expect_refusal(run, [name]) }
+    if run.exit_code != 0 { expect_in_the_way(run, [name]) }
   })
 }
 
@@ -628,9 +560,8 @@ test "of two different puzzles racing for one number, just one is saved" with sc
     save_both_rivals()
     runs = simulate(only: [], () => tasks.map_index(2, at => run_command(rival_commands[at])))
     winner = runs.find_where(run => run.exit_code == 0) else panic("one is saved")
-    expect_refusal(runs[1 - winner], sheet_names)
-    folder = ["rival", "wanted"][winner]
-    expect sheet_names.all(name => read_file(name) == read_file("{folder}/{name}"))
+    expect_in_the_way(runs[1 - winner], rival_names)
+    expect has_sheets_from(["rival", "wanted"][winner])
   })
 }
 
@@ -640,7 +571,7 @@ test "whatever fails, a worksheet is never left beside another puzzle's key" wit
     expect run_command(rival_commands[0]).exit_code == 0
     exit_code = simulate(() => run_command("{rival_commands[1]} --replace").exit_code)
     expect_any_worksheet_to_have_its_key()
-    if exit_code == 0 { expect sheet("worksheet").contains("Times tables 2, 3") }
+    if exit_code == 0 { expect saved_worksheet(4).contains("Times tables 2, 3") }
   })
 }
 
@@ -692,7 +623,7 @@ fn occupy(name: Str, occupant: Occupant) {
 fn replace_hall_4() -> CommandResult { run_command("{rival_commands[0]} --replace") }
 
 fn has_both_new_sheets() -> Bool {
-  sheet_names.all(name => read_file(name) is some(svg) and svg.ends_with("</svg>\n"))
+  rival_names.all(name => read_file(name) is some(svg) and svg.ends_with("</svg>\n"))
 }
 
 test "whatever has the sheets' names, --replace saves both or changes nothing" with scenarios {
@@ -700,7 +631,7 @@ test "whatever has the sheets' names, --replace saves both or changes nothing" w
   occupants = [each(Occupant.all), each(Occupant.all)]
   with_tool(() => {
     write_file("note.txt", "mine")
-    for at, name in sheet_names {
+    for at, name in rival_names {
       main_host().run_function(() => occupy(name, occupants[at]) catch e { panic("{e}") })
     }
 
@@ -709,7 +640,7 @@ test "whatever has the sheets' names, --replace saves both or changes nothing" w
     is_key_stuck = occupants[0] is not :nothing | :file
     if is_key_stuck or occupants[1] == :full_folder {
       expect run.exit_code == 3 and folder_contents() == before
-      expect run.stderr.contains(sheet_names[if is_key_stuck { 0 } else { 1 }])
+      expect run.stderr.contains(rival_names[if is_key_stuck { 0 } else { 1 }])
     } else {
       expect run.exit_code == 0 and has_both_new_sheets()
       expect folder_contents().size == 3 and read_file("note.txt") == "mine"
@@ -722,7 +653,7 @@ test "however little space there is, --replace saves both sheets or changes noth
   set_time_limit(120s)
   kilobytes = each(0..=24)
   with_tool(() => {
-    for name in sheet_names { write_file(name, "old") }
+    for name in rival_names { write_file(name, "old") }
     before = folder_contents()
     main_host().edit_disk(disk => { disk.free_bytes = 1000 * kilobytes })
     run = replace_hall_4()
@@ -730,7 +661,7 @@ test "however little space there is, --replace saves both sheets or changes noth
       expect kilobytes > 0 and has_both_new_sheets() and folder_contents().size == 2
     } else {
       expect kilobytes < 24 and run.exit_code == 3 and folder_contents() == before
-      expect sheet_names.any(name => run.stderr.contains("\"./{name}\""))
+      expect rival_names.any(name => run.stderr.contains("\"./{name}\""))
     }
   })
 }
@@ -741,7 +672,7 @@ fn says_is_lost(run: CommandResult, name: Str) -> Bool {
 
 test "whichever call fails, --replace names just the old sheets that it lost" with scenarios {
   set_time_limit(120s)
-  old_sheets = sheet_names.filter(_ => each(true, false))
+  old_sheets = rival_names.filter(_ => each(true, false))
   call = each(0..=100)
   with_tool(() => {
     for name in old_sheets { write_file(name, "old") }
@@ -755,13 +686,13 @@ test "whichever call fails, --replace names just the old sheets that it lost" wi
       return
     }
 
-    expect run.exit_code == 3 and folder_contents().all(entry => sheet_names.has(entry.0))
-    for name in sheet_names {
+    expect run.exit_code == 3 and folder_contents().all(entry => rival_names.has(entry.0))
+    for name in rival_names {
       expect says_is_lost(run, name) == (old_sheets.has(name) and read_file(name) != "old")
     }
 
     // Nothing is lost until the new key is in its place.
-    if read_file(sheet_names[0]) is none | some("old") { expect folder_contents() == before }
+    if read_file(rival_names[0]) is none | some("old") { expect folder_contents() == before }
   })
 }
 
@@ -769,10 +700,10 @@ test "on a disk that keeps failing, --replace never loses a sheet without saying
     with scenarios {
   set_time_limit(120s)
   with_tool(() => {
-    for name in sheet_names { write_file(name, "old") }
+    for name in rival_names { write_file(name, "old") }
     run = simulate(() => replace_hall_4())
     if run.exit_code == 3 {
-      expect sheet_names.all(name => read_file(name) == "old" or says_is_lost(run, name))
+      expect rival_names.all(name => read_file(name) == "old" or says_is_lost(run, name))
     }
 
     // Even after a kill, running it again mends the folder.
@@ -807,7 +738,7 @@ const approved_key: [u8] = embed "golden/hall-4-key.svg"
 test "the sheets are the ones that were checked by eye" with scenarios {
   with_tool(() => {
     expect run_command("-t 2,3,7 -s 14x14 --seed 4").exit_code == 0
-    expect sheet("worksheet") == approved_worksheet.utf8()
-    expect sheet("key") == approved_key.utf8()
+    expect saved_worksheet(4) == approved_worksheet.utf8()
+    expect saved_key(4) == approved_key.utf8()
   })
 }

@@ -14,6 +14,7 @@ fn between(text: Str, start: Str, end: Str) -> Str {
 }
 
 pub fn whole(text: Str) -> Int { text.to_int() else panic("it's a whole number") }
+pub fn numbers_in(text: Str) -> List<Int> { text.words().filter_map(word => word.to_int()) }
 pub fn attribute(element: Str, name: Str) -> Int { whole(between(element, " {name}=\"", "\"")) }
 pub fn content(element: Str) -> Str { between(element, ">", "<") }
 pub fn fill(element: Str) -> Str { between(element, " fill=\"", "\"") }
@@ -68,6 +69,11 @@ pub fn plan_in(svg: Str) -> Plan {
     .map(text => Clue { square: square_of(text), area: whole(content(text)) })
   Plan { room: Room(40, 40, squares), clues, blanks }
 }
+
+pub fn tables_in(svg: Str) -> List<Rect> { elements(svg, "table").map(cloth => rect_of(cloth)) }
+
+// The options that a key gives for making its puzzle again.
+pub fn options_in(svg: Str) -> Text { between(svg, "To make it again: ", "<") }
 
 pub fn underlined_in(svg: Str) -> List<Square> {
   elements(svg, "underline").map(line => square_of(line))
