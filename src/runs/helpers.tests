@@ -1,6 +1,9 @@
 // Helpers for the tests that run the real main: what a run printed, and the sheets that it saved.
 import server/scenarios { CommandResult, read_file }
-import ./read_back
+import ../main
+import ../read_back
+
+pub fn with_tool(scene: fn()) { scenarios.run(main.main, autostart: false, scene) }
 
 pub fn sheet_names(seed: Int) -> List<Text> { ["hall-{seed}-key.svg", "hall-{seed}-worksheet.svg"] }
 
