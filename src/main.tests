@@ -1,6 +1,6 @@
 // The command as a whole: its options and its exit codes. The tests in runs/ take a subject each.
 // They all run the real main on a simulated machine.
-import server/scenarios { CommandResult, run_command }
+import server/scenarios { CommandResult, read_file, run_command }
 import ./runs/helpers { both_sheets, expect_no_puzzle, success, with_tool }
 
 test "describes the puzzle that it made" with scenarios {
@@ -17,6 +17,20 @@ test "describes the puzzle that it made" with scenarios {
     // This would be refused if either sheet differed by a byte.
     expect run_command("--from 3 --from 1 --seed 1") == CommandResult { stdout }
     expect run_command("-t 2,5 --up-to 5 -s 9x8 -l easy --seed 2").stdout.contains("Level: easy")
+  })
+}
+
+test "a negative seed is a hall number like any other" with scenarios {
+  with_tool(() => {
+    summary = success(
+      -5,
+      "26 tables, 4 pillars, 4 alcoves and 4 pinwheels",
+      "medium, with 15 factor pairs and 103 positions",
+      ["Missing times tables: 5, 6"],
+    )
+    expect run_command("-t 2-6 --from 3 --seed -5") == summary
+    expect read_file("hall--5-key.svg") is not none
+      and read_file("hall--5-worksheet.svg") is not none
   })
 }
 
@@ -49,6 +63,12 @@ test "a puzzle that can't be made exits with 1, and says what to try" with scena
   with_tool(() => {
     expect_no_puzzle(run_command("--tables 12 --size 10x10"), "Try another --size")
   })
+}
+
+test "the advice says whether it was the level or the room that couldn't be had" with scenarios {
+  set_time_limit(120s)
+  (size, advice) = each(("10x6", "Try another --level"), ("6x10", "an alcove and a pinwheel"))
+  with_tool(() => expect_no_puzzle(run_command("-t 4 -s {size} -l hard --seed 1"), advice))
 }
 
 test "a --from that no room can hold exits with 1, and says to lower it" with scenarios {

@@ -39,6 +39,24 @@ test "the summary counts the blanks, between the facts and the missing times tab
   })
 }
 
+test "the key's options give a single blank too, and make the same sheets again" with scenarios {
+  set_time_limit(120s)
+  with_tool(() => {
+    summary = success(
+      1,
+      "6 tables, 1 pillar, 2 alcoves and 1 pinwheel",
+      "easy, with 2 factor pairs and 5 positions",
+      ["Blanks: 1"],
+    )
+    expect run_command("-t 4 -s 6x10 -l easy --blank 1 --seed 1 --out class/monday") == summary
+    again = read_back.options_in(saved_key(1, "class/monday"))
+    expect again == "-t 4 --up-to 12 -s 6x10 -l easy --blank 1 --seed 1"
+
+    // This would be refused if either sheet differed by a byte.
+    expect run_command("{again} -o class/monday") == summary
+  })
+}
+
 test "more blanks than the hall can have exit with 1, save nothing and say what to try"
     with scenarios {
   count = each(15, 19, 20, Int.max_value())

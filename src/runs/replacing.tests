@@ -3,7 +3,7 @@ import file_details
 import io
 import system
 import server/scenarios { CommandResult, main_host, read_file, run_command, write_file }
-import ./helpers { saved_worksheet, with_tool }
+import ./helpers { both_sheets, saved_worksheet, sheet_names, success, with_tool }
 import ./rivals { expect_any_worksheet_to_have_its_key, rival_commands, rival_names }
 
 // What may have a sheet's name before a --replace.
@@ -68,6 +68,24 @@ test "a folder by the key's name stops --replace, and the old worksheet is kept"
     expect run.exit_code == 3 and run.stdout == "" and run.stderr.contains("hall-1-key.svg")
     expect read_file("hall-1-worksheet.svg") == "old"
     expect read_file("hall-1-key.svg/note.txt") == "mine\n"
+  })
+}
+
+test "--replace clears away what a killed run left" with scenarios {
+  with_tool(() => {
+    for name in ["hall-42-key.svg", ".banquet-old-worksheet", ".banquet-new-worksheet"] {
+      write_file(name, "<svg xmlns=\"http://www.w3.org/2000/svg\"/>\n")
+    }
+
+    summary = success(
+      42,
+      "16 tables, 1 pillar, 4 alcoves and 1 pinwheel",
+      "hard, with 11 factor pairs and 90 positions",
+    )
+    expect run_command("-t 2,5,10 --up-to 10 --size 12x14 --level hard --seed 42 --replace")
+      == summary
+    expect folder_contents().map(entry => entry.0).sorted() == sheet_names(42)
+    expect both_sheets(42).all(sheet => sheet is some(svg) and svg.contains("★★★ hard"))
   })
 }
 

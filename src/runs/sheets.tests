@@ -64,6 +64,20 @@ test "a narrow room that's only found lying down is saved standing up" with scen
   })
 }
 
+test "a large room that keeps failing is saved smaller" with scenarios {
+  set_time_limit(120s)
+  with_tool(() => {
+    summary = success(
+      3,
+      "57 tables, 6 pillars, 2 alcoves and 6 pinwheels",
+      "medium, with 47 factor pairs and 278 positions",
+    )
+    expect run_command("-t 4 --up-to 4 -s 30x30 --seed 3") == summary
+    extent = read_back.plan_in(saved_worksheet(3)).room.extent()
+    expect (extent.width(), extent.height()) == (26, 26)
+  })
+}
+
 test "the saved sheets keep every rule, by the book" (
   width: Length,
   height: Length,
