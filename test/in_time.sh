@@ -1,21 +1,43 @@
 #!/bin/sh
-# Orders whose search runs up against its limit of work. Each gets so many seconds of processor time,
-# since other scripts run beside this one. The scripts in slow/ hold more orders to the clock.
+# Orders that took minutes before the searches had limits on their work. The limits decide what each
+# one answers, so the answer shows on any machine whether a long wait has come back.
+#
+# Each also gets about three times the processor time that it needs in the unoptimized build that
+# the tests use. The scripts in slow/ hold the optimized build to the times in README.md.
 set -eu
 
+fail() { echo "$1"; exit 1; }
+
+# Runs an order in a new folder, and stays there.
 check() {
   seconds=$1 wanted=$2
   shift 2
+  cd "$(mktemp -d ./order.XXXXXX)"
   code=0
-  (ulimit -t "$seconds" && exec "$PROGRAM" "$@" --replace) > summary 2> message || code=$?
-  [ "$code" = "$wanted" ] || { echo "$*: exit code $code, with $seconds seconds"; exit 1; }
+  (ulimit -t "$seconds" && exec "$PROGRAM" "$@") > summary 2> message || code=$?
+  [ "$code" = "$wanted" ] || fail "$*: exit code $code, with $seconds seconds"
 }
 
-# Twice the ten seconds that blanks may add, to allow for a slow machine.
-for count in 51 52; do
-  check 20 1 -s 40x40 -l hard --seed 3 --blank $count
-  grep -q "Try a smaller --blank" message
-done
+# With no limit, the search goes on until it finds 51 blanks, and is slow to give up on 52.
+check_blanks() {
+  check 60 1 -s 40x40 -l hard --seed 3 --blank "$1"
+  grep -q "Try a smaller --blank" message || fail "--blank $1: $(cat message)"
+}
 
-check 30 0 -t 10,20 --seed 5
-check 30 0 -t 12,24 --seed 5
+# Without the detour through smaller rooms, these get other halls.
+check_pair() {
+  check 90 0 -t "$1" --seed 5
+  grep -qx "Hall 5: $2" summary || fail "-t $1 got another hall: $(cat summary)"
+}
+
+running=
+start() { "$@" & running="$running $!"; }
+
+start check_blanks 51
+start check_blanks 52
+start check_pair 10,20 "16 tables, 2 pillars, 2 alcoves and 1 pinwheel"
+start check_pair 12,24 "17 tables, 1 pillar, 4 alcoves and 1 pinwheel"
+
+failed=0
+for job in $running; do wait "$job" || failed=1; done
+exit $failed
