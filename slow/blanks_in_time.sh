@@ -2,12 +2,7 @@
 # Blanks add at most ten seconds, whether they're found or refused. They're slowest near the most
 # that a hall can take, so this closes in on that number for each hall, and times every run.
 # It needs the machine to itself, for about two minutes: stet build && slow/blanks_in_time.sh tmp/main
-set -eu
-
-program=$(realpath "$1")
-folder=$(mktemp -d)
-trap 'rm -rf "$folder"' EXIT
-cd "$folder"
+. "$(dirname "$0")/setup"
 
 {
   for seed in $(seq 20); do echo "-l hard --seed $seed"; done
@@ -28,4 +23,4 @@ cd "$folder"
       *) echo "$* --blank $count: exit code $code"; exit 1 ;;
     esac
   done
-' "$program"
+' "$PROGRAM"

@@ -2,13 +2,7 @@
 # At each level, each of these orders makes a puzzle within ten seconds for at least 19 of seeds 1
 # to 20, and every key that's saved has a label for each fact. It needs the machine to itself.
 # It takes about a minute: stet build && slow/facts_in_time.sh tmp/main
-set -eu
-
-PROGRAM=$(realpath "$1")
-export PROGRAM
-folder=$(mktemp -d)
-trap 'rm -rf "$folder"' EXIT
-cd "$folder"
+. "$(dirname "$0")/setup"
 
 fail() { echo "$1"; exit 1; }
 

@@ -2,12 +2,7 @@
 # At the default size and each level, two large times tables get a puzzle within half a minute, for
 # each of seeds 1 to 20. It needs the machine to itself.
 # It takes about five minutes: stet build && slow/pairs_in_time.sh tmp/main
-set -eu
-
-program=$(realpath "$1")
-folder=$(mktemp -d)
-trap 'rm -rf "$folder"' EXIT
-cd "$folder"
+. "$(dirname "$0")/setup"
 
 for seed in $(seq 20); do
   for tables in 10,20 11,22 12,24; do
@@ -15,4 +10,4 @@ for seed in $(seq 20); do
   done
 done | xargs -L 1 -P 4 sh -c '
   timeout 30 "$0" "$@" --replace > /dev/null 2>&1 || { echo "$*: exit code $?"; exit 1; }
-' "$program"
+' "$PROGRAM"
