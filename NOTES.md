@@ -19,8 +19,9 @@ None.
 8. The summary names exactly the chosen times tables that the puzzle lacks.
 9. A saved puzzle has a table in the shape of each fact in `--facts`, either way round. The key
    marks every such table, and no other.
-10. The worksheet has exactly `--blank` blanks, on just the squares whose numbers the key underlines.
-    They don't change the hall: its room, its tables, its numbers' squares, its level or its counts.
+10. The worksheet has exactly `--blank` blanks, on just the squares whose numbers the key
+    underlines. They don't change the hall: its room, its tables, its numbers' squares, its level or
+    its counts.
 11. Without `--replace`, no run changes or removes what's in a sheet that the teacher already has.
     With it, a run that can't write both new sheets leaves both old ones as they were.
 12. A worksheet is never left beside another puzzle's key.
@@ -65,8 +66,10 @@ None.
 ### The sheets
 - A sheet is 181 by 253.4 mm on any paper, at the top of the page and centered across it.
 - The heading names all the chosen times tables, even missing ones, and even when they came from
-  `--facts`. So `--facts 7x8` is headed "Times tables 7, 8". With `-t`, it gives no hint of the facts.
-- A label adds its product, as in "7 × 4 = 28", where there's space. It may run along a narrow table.
+  `--facts`. So `--facts 7x8` is headed "Times tables 7, 8". With `-t`, it gives no hint of the
+  facts.
+- A label adds its product, as in "7 × 4 = 28", where there's space. It may run along a narrow
+  table.
 - A long number is drawn a little smaller in a fact's ring.
 - The key's options always give `-t`, and leave out `--from 1` and `--blank 0`. The worksheet gives
   only the hall's number.
